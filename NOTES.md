@@ -1,0 +1,14 @@
+# Notes
+
+## Open questions about the spec
+- **What does "any type the user can totally order" cover?** Stet's `<` leaves out variants, and only orders a record by its fields. So a range uses `<` by default, and a user can name an order of their own for any type.
+- **Do floats count?** A NaN keeps `<` from being total. Floats are accepted, and a NaN comes after every other value, infinity included. So clamping a NaN into [0, 1] gives 1.
+- **Are reversed ends, as in [5, 1], a mistake?** Emptiness is judged from the cuts alone, so they make the empty range, and aren't refused or swapped.
+
+## Rules that must always hold
+1. A range holds just the values between its ends. It's empty just when its lower cut isn't before its upper cut, so the open range between 1 and 2 isn't empty.
+2. A value lies in an intersection just when it lies in both ranges.
+3. A span holds both ranges, and no smaller range does.
+4. Subtraction leaves at most two pieces, which hold just the values in the first range and outside the second.
+5. Exactly one relation holds between any two non-empty ranges, and swapping them gives its converse.
+6. Clamping gives the nearest value in the range. It fails just when the range is empty or the value would land on an open end.
