@@ -1,8 +1,125 @@
 // Ranges with open, closed or unbounded ends, over any type that you can totally order.
+//
+// Each bounded end is a cut just before or just after a value, so a single point is a range like
+// any other. Ranges are never changed: each operation returns a new one.
 
 pub module
 
+must not panic
+
+import ./cut { Cut }
 import ./order
 
 pub trait Order<T> = order.Order<T>
 pub type Natural = order.Natural
+
+// A range includes the value at a closed end, and leaves out the value at an open one.
+pub type End<T> = closed(T) | open(T) | unbounded
+
+// A range of values that are ordered by `<`.
+pub type Range<T: Ordered + Copy> = RangeBy<T, Natural>
+
+// A range of values that are ordered by O. Ranges in different orders can't be mixed up, since
+// their types differ.
+pub type RangeBy<T: Copy, O: Order<T>> { lower: Cut<T, O>, upper: Cut<T, O> }
+  // There's only one empty range, so that `==` needs no case for it. Its cuts are the furthest
+  // apart in the wrong order, so that most operations need no case for it either.
+  claim @lower.is_below(@upper) or (@lower is :above_all and @upper is :below_all)
+
+RangeBy is Equal
+
+// The values between two ends. If the ends are in the wrong order, the range is empty.
+pub fn RangeBy.new(take lower: End<T>, take upper: End<T>) -> RangeBy<T, O> {
+  claim every value: T {
+    result.contains(value)
+      == (lower_admits<T, O>(old lower, value) and upper_admits<T, O>(old upper, value))
+  }
+
+  claim result.is_empty() == leave_no_room<T, O>(old lower, old upper)
+  claim result.is_empty() or identical(result.ends(), some((old lower, old upper)))
+
+  lower_cut: Cut<T, O> = match take lower {
+    :closed(value) => :before(value)
+    :open(value) => :after(value)
+    :unbounded => :below_all
+  }
+
+  upper_cut: Cut<T, O> = match take upper {
+    :closed(value) => :after(value)
+    :open(value) => :before(value)
+    :unbounded => :above_all
+  }
+
+  between(lower_cut, upper_cut)
+}
+
+pub fn RangeBy.empty() -> RangeBy<T, O> {
+  claim result.is_empty()
+
+  RangeBy { lower: :above_all, upper: :below_all }
+}
+
+fn between<T: Copy, O: Order<T>>(take lower: Cut<T, O>, take upper: Cut<T, O>) -> RangeBy<T, O> {
+  if lower.is_below(upper) { RangeBy { lower, upper } } else { RangeBy<T, O>.empty() }
+}
+
+// This goes by the cuts alone. So the open range from 1 to 2 isn't empty, though no Int is in it.
+pub fn RangeBy.is_empty(self) -> Bool {
+  claim if result {
+    every value: T { not @contains(value) }
+  }
+
+  @lower is :above_all
+}
+
+pub fn RangeBy.contains(self, value: T) -> Bool {
+  not @lower.is_above_value(value) and @upper.is_above_value(value)
+}
+
+// Returns the lower end and the upper end. The empty range has none.
+pub fn RangeBy.ends(self) -> (End<T>, End<T>)? {
+  claim (result is none) == @is_empty()
+  claim if result is some((lower, upper)) { identical(RangeBy<T, O>.new(lower, upper), self) }
+
+  lower: End<T> = match @lower {
+    :below_all => :unbounded
+    :before(value) => :closed(value)
+    :after(value) => :open(value)
+    :above_all => return none
+  }
+
+  upper: End<T> = match @upper {
+    :below_all => return none
+    :before(value) => :open(value)
+    :after(value) => :closed(value)
+    :above_all => :unbounded
+  }
+
+  (lower, upper)
+}
+
+// The claims above are written in these terms, which say what ends mean without using cuts.
+
+spec fn lower_admits<T: Copy, O: Order<T>>(lower: End<T>, value: T) -> Bool {
+  match lower {
+    :closed(limit) => not O.is_before(value, limit)
+    :open(limit) => O.is_before(limit, value)
+    :unbounded => true
+  }
+}
+
+spec fn upper_admits<T: Copy, O: Order<T>>(upper: End<T>, value: T) -> Bool {
+  match upper {
+    :closed(limit) => not O.is_before(limit, value)
+    :open(limit) => O.is_before(value, limit)
+    :unbounded => true
+  }
+}
+
+// Whether the ends are in the wrong order, or are at the same value and one of them leaves it out.
+spec fn leave_no_room<T: Copy, O: Order<T>>(lower: End<T>, upper: End<T>) -> Bool {
+  (:closed(low) | :open(low)) = lower else return false
+  (:closed(high) | :open(high)) = upper else return false
+  O.is_before(high, low)
+    or (not O.is_before(low, high) and (lower is :open(_) or upper is :open(_)))
+}

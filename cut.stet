@@ -1,0 +1,32 @@
+// A cut parts all the values of a type into those below it and those above it.
+//
+// Once each end of a range is a cut, there are no open and closed cases left to tell apart, and
+// every operation on ranges is a few comparisons of cuts.
+
+import ./order { Order }
+
+// There's no value at a cut, so the cuts just before and just after a value have it between them.
+pub type Cut<T: Copy, O: Order<T>> = below_all | before(T) | after(T) | above_all
+
+// Nothing is known of a value's neighbours, so the cut after 1 is below the cut before 2.
+pub fn Cut.is_below(self, other: Cut<T, O>) -> Bool {
+  match self {
+    :below_all => other is not :below_all
+    :before(value) => other.is_above_value(value)
+    :after(value) => match other {
+      :below_all => false
+      :before(next) | :after(next) => O.is_before(value, next)
+      :above_all => true
+    }
+    :above_all => false
+  }
+}
+
+pub fn Cut.is_above_value(self, value: T) -> Bool {
+  match self {
+    :below_all => false
+    :before(limit) => O.is_before(value, limit)
+    :after(limit) => not O.is_before(limit, value)
+    :above_all => true
+  }
+}

@@ -1,0 +1,43 @@
+// A plain model of ranges, which knows nothing of cuts: a range is the list of its members.
+//
+// Ends are at even numbers, and each odd number stands for the gap between two of them. So a range
+// has members just when it isn't empty. Four places are enough to arrange the ends of two ranges
+// in every possible way.
+
+import ./cutrange { End, Range }
+
+const places = [0, 2, 4, 6]
+
+pub const probes = [-1, 0, 1, 2, 3, 4, 5, 6, 7]
+
+pub data Sample { lower: End<Int>, upper: End<Int> }
+
+// Every pair of ends, including those that are in the wrong order.
+pub fn samples() -> List<Sample> {
+  var ends: List<End<Int>> = [:unbounded]
+  for place in places { ends.extend([:closed(place), :open(place)]) }
+  ends.flat_map(lower => ends.map(upper => Sample { lower, upper }))
+}
+
+pub fn Sample.range(self) -> Range<Int> { Range<Int>.new(@lower, @upper) }
+
+pub fn Sample.members(self) -> List<Int> {
+  probes.filter(probe => {
+    is_high_enough = match @lower {
+      :closed(limit) => probe >= limit
+      :open(limit) => probe > limit
+      :unbounded => true
+    }
+
+    is_low_enough = match @upper {
+      :closed(limit) => probe <= limit
+      :open(limit) => probe < limit
+      :unbounded => true
+    }
+
+    is_high_enough and is_low_enough
+  })
+}
+
+// The members according to the real code, to compare with the model's.
+pub fn members_of(range: Range<Int>) -> List<Int> { probes.filter(probe => range.contains(probe)) }
