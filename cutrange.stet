@@ -30,12 +30,17 @@ RangeBy is Equal
 
 // The values between two ends. If the ends are in the wrong order, the range is empty.
 pub fn RangeBy.new(take lower: End<T>, take upper: End<T>) -> RangeBy<T, O> {
-  claim every value: T {
-    result.contains(value)
-      == (lower_admits<T, O>(old lower, value) and upper_admits<T, O>(old upper, value))
+  claim if is_total<T, O>() {
+    every value: T {
+      result.contains(value)
+        == (lower_admits<T, O>(old lower, value) and upper_admits<T, O>(old upper, value))
+    }
   }
 
-  claim result.is_empty() == leave_no_room<T, O>(old lower, old upper)
+  claim if is_total<T, O>() {
+    result.is_empty() == leave_no_room<T, O>(old lower, old upper)
+  }
+
   claim result.is_empty() or identical(result.ends(), some((old lower, old upper)))
 
   lower_cut: Cut<T, O> = match take lower {
@@ -98,7 +103,19 @@ pub fn RangeBy.ends(self) -> (End<T>, End<T>)? {
   (lower, upper)
 }
 
-// The claims above are written in these terms, which say what ends mean without using cuts.
+// The claims above are written in these terms, which don't use cuts.
+
+// What an Order has to be. It isn't a claim on the trait, since every user would then have to prove
+// it of their own order before they could release.
+pub spec fn is_total<T, O: Order<T>>() -> Bool {
+  every a: T {
+    every c: T {
+      if O.is_before(a, c) {
+        not O.is_before(c, a) and every b: T { O.is_before(a, b) or O.is_before(b, c) }
+      }
+    }
+  }
+}
 
 spec fn lower_admits<T: Copy, O: Order<T>>(lower: End<T>, value: T) -> Bool {
   match lower {

@@ -1,35 +1,31 @@
-// A generic function's claims are proved for the types that it's called with, so this file calls
-// each one. It has no "pub module" line, so the package's users can't import it.
+// This file is only here for its proofs. It has no "pub module" line, so the package's users can't
+// import it.
 
-import ./cutrange { End, Natural, Order, RangeBy }
+import ./cutrange { End, Natural, Order, RangeBy, is_total }
 
-fn call_everything<T: Copy, O: Order<T>>(lower: End<T>, upper: End<T>, value: T) {
+// A generic function is usually proved just for the types that it's called with. But this one is
+// public and has no claim, so all that it calls has to be proved for any type and any order.
+pub fn call_everything<T: Copy, O: Order<T>>(lower: End<T>, upper: End<T>, value: T) {
   range = RangeBy<T, O>.new(lower, upper)
   _ = range.is_empty()
   _ = range.contains(value)
   _ = range.ends()
 }
 
-pub fn for_integers(lower: End<Int>, upper: End<Int>, value: Int) {
-  call_everything<Int, Natural>(lower, upper, value)
+// Most claims are only about total orders. These show that the usual orders are among them.
+pub proof fn natural_orders_are_total() {
+  claim is_total<Int, Natural>()
+  claim is_total<Text, Natural>()
+  claim is_total<List<u8>, Natural>()
+  claim is_total<Moment, Natural>()
+  claim is_total<F64, Natural>()
 }
 
-pub fn for_texts(lower: End<Text>, upper: End<Text>, value: Text) {
-  call_everything<Text, Natural>(lower, upper, value)
-}
-
-pub fn for_floats(lower: End<F64>, upper: End<F64>, value: F64) {
-  call_everything<F64, Natural>(lower, upper, value)
-}
-
-// An order of a user's own, which runs backward and has ties between different values.
-pub data Player { name: Text, score: Int }
+data Player { name: Text, score: Int }
 type BestFirst {}
 
 BestFirst is Order<Player> {
   fn is_before(a: Player, b: Player) -> Bool { a.score > b.score }
 }
 
-pub fn for_an_order_with_ties(lower: End<Player>, upper: End<Player>, value: Player) {
-  call_everything<Player, BestFirst>(lower, upper, value)
-}
+pub proof fn a_total_order_may_have_ties() { claim is_total<Player, BestFirst>() }
