@@ -30,3 +30,12 @@ pub fn Cut.is_above_value(self, value: T) -> Bool {
     :above_all => true
   }
 }
+
+// Of two cuts at the same place, this and `max` both return the first.
+pub fn Cut.min(self, other: Cut<T, O>) -> Cut<T, O> {
+  if other.is_below(self) { other } else { self }
+}
+
+pub fn Cut.max(self, other: Cut<T, O>) -> Cut<T, O> {
+  if @is_below(other) { other } else { self }
+}

@@ -58,6 +58,45 @@ pub fn RangeBy.new(take lower: End<T>, take upper: End<T>) -> RangeBy<T, O> {
   between(lower_cut, upper_cut)
 }
 
+pub fn RangeBy.closed(take low: T, take high: T) -> RangeBy<T, O> {
+  RangeBy<T, O>.new(:closed(low), :closed(high))
+}
+
+pub fn RangeBy.open(take low: T, take high: T) -> RangeBy<T, O> {
+  RangeBy<T, O>.new(:open(low), :open(high))
+}
+
+// Includes low and leaves out high, so that one such range can start where another stops.
+pub fn RangeBy.closed_open(take low: T, take high: T) -> RangeBy<T, O> {
+  RangeBy<T, O>.new(:closed(low), :open(high))
+}
+
+pub fn RangeBy.open_closed(take low: T, take high: T) -> RangeBy<T, O> {
+  RangeBy<T, O>.new(:open(low), :closed(high))
+}
+
+pub fn RangeBy.at_least(take low: T) -> RangeBy<T, O> {
+  RangeBy<T, O>.new(:closed(low), :unbounded)
+}
+
+pub fn RangeBy.greater_than(take low: T) -> RangeBy<T, O> {
+  RangeBy<T, O>.new(:open(low), :unbounded)
+}
+
+pub fn RangeBy.at_most(take high: T) -> RangeBy<T, O> {
+  RangeBy<T, O>.new(:unbounded, :closed(high))
+}
+
+pub fn RangeBy.less_than(take high: T) -> RangeBy<T, O> {
+  RangeBy<T, O>.new(:unbounded, :open(high))
+}
+
+pub fn RangeBy.point(take value: T) -> RangeBy<T, O> {
+  RangeBy<T, O>.new(:closed(value), :closed(value))
+}
+
+pub fn RangeBy.all() -> RangeBy<T, O> { RangeBy<T, O>.new(:unbounded, :unbounded) }
+
 pub fn RangeBy.empty() -> RangeBy<T, O> {
   claim result.is_empty()
 
@@ -101,6 +140,65 @@ pub fn RangeBy.ends(self) -> (End<T>, End<T>)? {
   }
 
   (lower, upper)
+}
+
+// The values that are in both ranges.
+pub fn RangeBy.intersection(self, other: RangeBy<T, O>) -> RangeBy<T, O> {
+  claim if is_total<T, O>() {
+    every value: T {
+      result.contains(value) == (@contains(value) and other.contains(value))
+    }
+  }
+
+  between(@lower.max(other.lower), @upper.min(other.upper))
+}
+
+// Whether the intersection isn't empty. Unlike `intersection`, this copies no values.
+pub fn RangeBy.intersects(self, other: RangeBy<T, O>) -> Bool {
+  claim if is_total<T, O>() { result == not @intersection(other).is_empty() }
+
+  @lower.is_below(other.upper) and other.lower.is_below(@upper)
+}
+
+// Whether no part of the other range is outside this one. Every range encloses the empty range.
+pub fn RangeBy.encloses(self, other: RangeBy<T, O>) -> Bool {
+  claim if is_total<T, O>() and result {
+    every value: T { @contains(value) or not other.contains(value) }
+  }
+
+  claim if is_total<T, O>() { result == identical(other.intersection(self), other) }
+
+  not other.lower.is_below(@lower) and not @upper.is_below(other.upper)
+}
+
+// The smallest range that encloses both, and so also covers any gap between them.
+pub fn RangeBy.span(self, other: RangeBy<T, O>) -> RangeBy<T, O> {
+  claim if is_total<T, O>() { result.encloses(self) and result.encloses(other) }
+  claim if is_total<T, O>() {
+    every cover: RangeBy<T, O> {
+      if cover.encloses(self) and cover.encloses(other) { cover.encloses(result) }
+    }
+  }
+
+  between(@lower.min(other.lower), @upper.max(other.upper))
+}
+
+// Prints as [1, 5), (-inf, 5] or empty.
+RangeBy<T: Shown + Copy, O: Order<T>> is Shown {
+  fn text(self) -> Text {
+    (lower, upper) = @ends() else return "empty"
+    opening = match lower {
+      :closed(value) => "[{value}"
+      :open(value) => "({value}"
+      :unbounded => "(-inf"
+    }
+
+    match upper {
+      :closed(value) => "{opening}, {value}]"
+      :open(value) => "{opening}, {value})"
+      :unbounded => "{opening}, +inf)"
+    }
+  }
 }
 
 // The claims above are written in these terms, which don't use cuts.

@@ -1,4 +1,4 @@
-import ./model { members_of, samples }
+import ./model { members_of, probes, samples }
 
 type Ints = Range<Int>
 
@@ -33,3 +33,46 @@ test "nor is the range beyond the largest integer" {
   beyond = Ints.new(:open(Int.max_value()), :unbounded)
   expect not beyond.is_empty() and not beyond.contains(Int.max_value())
 }
+
+expect "{Ints.closed(1, 5)}" == "[1, 5]"
+expect "{Ints.open(1, 5)}" == "(1, 5)"
+expect "{Ints.closed_open(1, 5)}" == "[1, 5)"
+expect "{Ints.open_closed(1, 5)}" == "(1, 5]"
+expect "{Ints.at_least(1)}" == "[1, +inf)"
+expect "{Ints.greater_than(1)}" == "(1, +inf)"
+expect "{Ints.at_most(5)}" == "(-inf, 5]"
+expect "{Ints.less_than(5)}" == "(-inf, 5)"
+expect "{Ints.point(3)}" == "[3, 3]"
+expect "{Ints.all()}" == "(-inf, +inf)"
+expect "{Ints.empty()}" == "empty"
+expect Ints.closed(5, 1) == Ints.empty()
+expect Ints.closed_open(3, 3) == Ints.empty()
+
+test "an intersection holds just the values that are in both ranges" {
+  for a in samples() {
+    for b in samples() {
+      common = a.members().filter(value => b.members().has(value))
+      expect members_of(a.range().intersection(b.range())) == common
+      expect a.range().intersection(b.range()).is_empty() == common.is_empty()
+      expect a.range().intersects(b.range()) == not common.is_empty()
+      expect a.range().encloses(b.range()) == (common == b.members())
+    }
+  }
+}
+
+test "a span holds just the values from the least member of either range to the greatest" {
+  for a in samples() {
+    for b in samples() {
+      either = a.members() + b.members()
+      spanned = probes.filter(probe => either.any(x => x <= probe) and either.any(x => x >= probe))
+      expect members_of(a.range().span(b.range())) == spanned
+      expect a.range().span(b.range()).is_empty() == spanned.is_empty()
+    }
+  }
+}
+
+expect Ints.closed(1, 3).intersection(Ints.closed(3, 5)) == Ints.point(3)
+expect Ints.closed_open(1, 3).intersection(Ints.closed(3, 5)) == Ints.empty()
+expect Ints.less_than(2).intersection(Ints.greater_than(1)) == Ints.open(1, 2)
+expect Ints.point(1).span(Ints.open(4, 5)) == Ints.closed_open(1, 5)
+expect Ints.closed(90, 80).span(Ints.closed(1, 2)) == Ints.closed(1, 2)

@@ -5,11 +5,20 @@ import ./cutrange { End, Natural, Order, RangeBy, is_total }
 
 // A generic function is usually proved just for the types that it's called with. But this one is
 // public and has no claim, so all that it calls has to be proved for any type and any order.
-pub fn call_everything<T: Copy, O: Order<T>>(lower: End<T>, upper: End<T>, value: T) {
+pub fn call_everything<T: Copy, O: Order<T>>(
+  lower: End<T>,
+  upper: End<T>,
+  other: RangeBy<T, O>,
+  value: T,
+) {
   range = RangeBy<T, O>.new(lower, upper)
   _ = range.is_empty()
   _ = range.contains(value)
   _ = range.ends()
+  _ = range.intersection(other)
+  _ = range.intersects(other)
+  _ = range.encloses(other)
+  _ = range.span(other)
 }
 
 // Most claims are only about total orders. These show that the usual orders are among them.
