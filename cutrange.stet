@@ -9,9 +9,11 @@ must not panic
 
 import ./cut { Cut }
 import ./order
+import ./pieces
 
 pub trait Order<T> = order.Order<T>
 pub type Natural = order.Natural
+pub type Pieces<Piece> = pieces.Pieces<Piece>
 
 // A range includes the value at a closed end, and leaves out the value at an open one.
 pub type End<T> = closed(T) | open(T) | unbounded
@@ -181,6 +183,34 @@ pub fn RangeBy.span(self, other: RangeBy<T, O>) -> RangeBy<T, O> {
   }
 
   between(@lower.min(other.lower), @upper.max(other.upper))
+}
+
+// The values that are in this range and not in the other.
+pub fn RangeBy.subtract(self, other: RangeBy<T, O>) -> Pieces<RangeBy<T, O>> {
+  claim if is_total<T, O>() {
+    every value: T {
+      result.list().any(piece => piece.contains(value))
+        == (@contains(value) and not other.contains(value))
+    }
+  }
+
+  claim result.list().all(piece => not piece.is_empty())
+  claim if is_total<T, O>() { (result is :nothing) == other.encloses(self) }
+
+  // A range is only split where there's a gap.
+  claim if is_total<T, O>() and result is :two(first, second) { first.upper.is_below(second.lower) }
+
+  if @is_empty() { return :nothing }
+  if not @intersects(other) { return :one(self) }
+
+  below = between(@lower, other.lower)
+  above = between(other.upper, @upper)
+  match (below.is_empty(), above.is_empty()) {
+    (true, true) => :nothing
+    (false, true) => :one(below)
+    (true, false) => :one(above)
+    (false, false) => :two(below, above)
+  }
 }
 
 // Prints as [1, 5), (-inf, 5] or empty.

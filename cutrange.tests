@@ -1,4 +1,4 @@
-import ./model { members_of, probes, samples }
+import ./model { members_of, probes, runs, samples }
 
 type Ints = Range<Int>
 
@@ -76,3 +76,19 @@ expect Ints.closed_open(1, 3).intersection(Ints.closed(3, 5)) == Ints.empty()
 expect Ints.less_than(2).intersection(Ints.greater_than(1)) == Ints.open(1, 2)
 expect Ints.point(1).span(Ints.open(4, 5)) == Ints.closed_open(1, 5)
 expect Ints.closed(90, 80).span(Ints.closed(1, 2)) == Ints.closed(1, 2)
+
+test "subtraction leaves a piece for each run of values that are only in the first range" {
+  for a in samples() {
+    for b in samples() {
+      left = a.members().filter(value => not b.members().has(value))
+      expect a.range().subtract(b.range()).list().map(members_of) == runs(left)
+    }
+  }
+}
+
+expect Ints.closed(1, 5).subtract(Ints.point(3))
+  == :two(Ints.closed_open(1, 3), Ints.open_closed(3, 5))
+
+expect Ints.closed(1, 5).subtract(Ints.open(1, 5)) == :two(Ints.point(1), Ints.point(5))
+expect Ints.closed(1, 5).subtract(Ints.empty()) == :one(Ints.closed(1, 5))
+expect Ints.closed(1, 5).subtract(Ints.all()) == :nothing

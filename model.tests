@@ -41,3 +41,14 @@ pub fn Sample.members(self) -> List<Int> {
 
 // The members according to the real code, to compare with the model's.
 pub fn members_of(range: Range<Int>) -> List<Int> { probes.filter(probe => range.contains(probe)) }
+
+// Splits a list of members wherever a probe is missing.
+pub fn runs(members: [Int]) -> List<List<Int>> {
+  var found = List<List<Int>>()
+  for member in members {
+    if not members.has(member - 1) { found.push([]) }
+    found[found.size - 1].push(member)
+  }
+
+  found
+}

@@ -19,6 +19,7 @@ pub fn call_everything<T: Copy, O: Order<T>>(
   _ = range.intersects(other)
   _ = range.encloses(other)
   _ = range.span(other)
+  _ = range.subtract(other)
 }
 
 // Most claims are only about total orders. These show that the usual orders are among them.
