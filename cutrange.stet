@@ -18,6 +18,19 @@ pub type Pieces<Piece> = pieces.Pieces<Piece>
 // A range includes the value at a closed end, and leaves out the value at an open one.
 pub type End<T> = closed(T) | open(T) | unbounded
 
+// Why a range has no nearest value. At an open end, the nearest would be the one that's left out.
+pub type ClampError = empty | open_lower_end | open_upper_end
+
+ClampError is Shown {
+  fn text(self) -> LogLine {
+    match self {
+      :empty => "can't clamp into an empty range"
+      :open_lower_end => "clamping would land on the range's open lower end"
+      :open_upper_end => "clamping would land on the range's open upper end"
+    }
+  }
+}
+
 // A range of values that are ordered by `<`.
 pub type Range<T: Ordered + Copy> = RangeBy<T, Natural>
 
@@ -211,6 +224,43 @@ pub fn RangeBy.subtract(self, other: RangeBy<T, O>) -> Pieces<RangeBy<T, O>> {
     (true, false) => :one(above)
     (false, false) => :two(below, above)
   }
+}
+
+// Returns the value itself if it's in the range, and otherwise the value at the nearer end.
+pub fn RangeBy.clamp(self, value: T) -> T fails ClampError {
+  claim if is_total<T, O>() and succeeds { @contains(result) }
+  claim if @contains(value) { succeeds and identical(result, value) }
+
+  // The value is never moved past a member of the range.
+  claim if is_total<T, O>() and succeeds {
+    every member: T {
+      if @contains(member) {
+        not (O.is_before(value, result) and O.is_before(member, result))
+          and not (O.is_before(result, value) and O.is_before(result, member))
+      }
+    }
+  }
+
+  claim (fails :empty) == @is_empty()
+  claim (fails :open_lower_end)
+    == (@ends() is some((:open(low), _)) and not O.is_before(low, value))
+  claim if is_total<T, O>() {
+    (fails :open_upper_end) == (@ends() is some((_, :open(high))) and not O.is_before(value, high))
+  }
+
+  if @is_empty() { fail :empty }
+
+  if @lower.is_above_value(value) {
+    :before(low) = @lower else fail :open_lower_end
+    return low
+  }
+
+  if not @upper.is_above_value(value) {
+    :after(high) = @upper else fail :open_upper_end
+    return high
+  }
+
+  value
 }
 
 // Prints as [1, 5), (-inf, 5] or empty.

@@ -92,3 +92,31 @@ expect Ints.closed(1, 5).subtract(Ints.point(3))
 expect Ints.closed(1, 5).subtract(Ints.open(1, 5)) == :two(Ints.point(1), Ints.point(5))
 expect Ints.closed(1, 5).subtract(Ints.empty()) == :one(Ints.closed(1, 5))
 expect Ints.closed(1, 5).subtract(Ints.all()) == :nothing
+
+test "clamping gives the nearest member, unless that's the gap beside an open end" {
+  for sample in samples() {
+    for value in probes {
+      range = sample.range()
+      nearest = sample.members().min_by(member => (member - value).abs()) else {
+        expect range.clamp(value) fails :empty
+        continue
+      }
+
+      if nearest == value or nearest % 2 == 0 {
+        expect range.clamp(value) == nearest
+      } else if value < nearest {
+        expect range.clamp(value) fails :open_lower_end
+      } else {
+        expect range.clamp(value) fails :open_upper_end
+      }
+    }
+  }
+}
+
+expect Ints.closed_open(1, 5).clamp(Int.min_value()) == 1
+expect Ints.closed_open(1, 5).clamp(5) fails :open_upper_end
+expect Ints.open(1, 2).clamp(1) fails :open_lower_end
+expect Ints.closed(5, 1).clamp(3) fails :empty
+expect "{ClampError.empty}" == "can't clamp into an empty range"
+expect "{ClampError.open_lower_end}" == "clamping would land on the range's open lower end"
+expect "{ClampError.open_upper_end}" == "clamping would land on the range's open upper end"

@@ -20,6 +20,7 @@ pub fn call_everything<T: Copy, O: Order<T>>(
   _ = range.encloses(other)
   _ = range.span(other)
   _ = range.subtract(other)
+  _ = range.clamp(value)
 }
 
 // Most claims are only about total orders. These show that the usual orders are among them.
