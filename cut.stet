@@ -8,6 +8,8 @@ import ./order { Order }
 // There's no value at a cut, so the cuts just before and just after a value have it between them.
 pub type Cut<T: Copy, O: Order<T>> = below_all | before(T) | after(T) | above_all
 
+pub type Side = below | level | above
+
 // Nothing is known of a value's neighbours, so the cut after 1 is below the cut before 2.
 pub fn Cut.is_below(self, other: Cut<T, O>) -> Bool {
   match self {
@@ -29,6 +31,10 @@ pub fn Cut.is_above_value(self, value: T) -> Bool {
     :after(limit) => not O.is_before(limit, value)
     :above_all => true
   }
+}
+
+pub fn Cut.side_of(self, other: Cut<T, O>) -> Side {
+  if @is_below(other) { :below } else if other.is_below(self) { :above } else { :level }
 }
 
 // Of two cuts at the same place, this and `max` both return the first.

@@ -10,10 +10,12 @@ must not panic
 import ./cut { Cut }
 import ./order
 import ./pieces
+import ./relation
 
 pub trait Order<T> = order.Order<T>
 pub type Natural = order.Natural
 pub type Pieces<Piece> = pieces.Pieces<Piece>
+pub type Relation = relation.Relation
 
 // A range includes the value at a closed end, and leaves out the value at an open one.
 pub type End<T> = closed(T) | open(T) | unbounded
@@ -263,6 +265,36 @@ pub fn RangeBy.clamp(self, value: T) -> T fails ClampError {
   value
 }
 
+// Which of Allen's relations this range has to the other, or none if either is empty.
+//
+// Ranges meet if there's neither a gap nor an overlap between their cuts. So [1, 2) meets [2, 3],
+// while [1, 2] overlaps it.
+pub fn RangeBy.relation_to(self, other: RangeBy<T, O>) -> Relation? {
+  claim (result is none) == (@is_empty() or other.is_empty())
+
+  // The answer's definition holds, and no other relation's does.
+  claim if is_total<T, O>() and result is some(found) {
+    every candidate: Relation { holds(candidate, self, other) == (candidate == found) }
+  }
+
+  // No clash is missed, and none is made up.
+  claim if is_total<T, O>() and result is some(found) {
+    (found is :before | :meets | :met_by | :after) == @intersection(other).is_empty()
+  }
+
+  if @is_empty() or other.is_empty() { return none }
+
+  if not other.lower.is_below(@upper) {
+    return if @upper.is_below(other.lower) { :before } else { :meets }
+  }
+
+  if not @lower.is_below(other.upper) {
+    return if other.upper.is_below(@lower) { :after } else { :met_by }
+  }
+
+  relation.of_intersecting(@lower.side_of(other.lower), @upper.side_of(other.upper))
+}
+
 // Prints as [1, 5), (-inf, 5] or empty.
 RangeBy<T: Shown + Copy, O: Order<T>> is Shown {
   fn text(self) -> Text {
@@ -281,7 +313,7 @@ RangeBy<T: Shown + Copy, O: Order<T>> is Shown {
   }
 }
 
-// The claims above are written in these terms, which don't use cuts.
+// The claims above are written in these terms.
 
 // What an Order has to be. It isn't a claim on the trait, since every user would then have to prove
 // it of their own order before they could release.
@@ -317,4 +349,33 @@ spec fn leave_no_room<T: Copy, O: Order<T>>(lower: End<T>, upper: End<T>) -> Boo
   (:closed(high) | :open(high)) = upper else return false
   O.is_before(high, low)
     or (not O.is_before(low, high) and (lower is :open(_) or upper is :open(_)))
+}
+
+// Allen's definitions, with cuts as the endpoints.
+spec fn holds<T: Copy, O: Order<T>>(
+  candidate: Relation,
+  a: RangeBy<T, O>,
+  b: RangeBy<T, O>,
+) -> Bool {
+  match candidate {
+    :before => a.upper.is_below(b.lower)
+    :meets => coincide(a.upper, b.lower)
+    :overlaps =>
+      a.lower.is_below(b.lower) and b.lower.is_below(a.upper) and a.upper.is_below(b.upper)
+    :starts => coincide(a.lower, b.lower) and a.upper.is_below(b.upper)
+    :during => b.lower.is_below(a.lower) and a.upper.is_below(b.upper)
+    :finishes => b.lower.is_below(a.lower) and coincide(a.upper, b.upper)
+    :equals => coincide(a.lower, b.lower) and coincide(a.upper, b.upper)
+    :finished_by => a.lower.is_below(b.lower) and coincide(a.upper, b.upper)
+    :contains => a.lower.is_below(b.lower) and b.upper.is_below(a.upper)
+    :started_by => coincide(a.lower, b.lower) and b.upper.is_below(a.upper)
+    :overlapped_by =>
+      b.lower.is_below(a.lower) and a.lower.is_below(b.upper) and b.upper.is_below(a.upper)
+    :met_by => coincide(b.upper, a.lower)
+    :after => b.upper.is_below(a.lower)
+  }
+}
+
+spec fn coincide<T: Copy, O: Order<T>>(a: Cut<T, O>, b: Cut<T, O>) -> Bool {
+  not a.is_below(b) and not b.is_below(a)
 }

@@ -1,4 +1,4 @@
-import ./model { members_of, probes, runs, samples }
+import ./model { are_related, members_of, probes, runs, samples }
 
 type Ints = Range<Int>
 
@@ -120,3 +120,31 @@ expect Ints.closed(5, 1).clamp(3) fails :empty
 expect "{ClampError.empty}" == "can't clamp into an empty range"
 expect "{ClampError.open_lower_end}" == "clamping would land on the range's open lower end"
 expect "{ClampError.open_upper_end}" == "clamping would land on the range's open upper end"
+
+test "exactly one relation holds between non-empty ranges, and swapping gives its converse" {
+  var seen = Set<Relation>()
+  for a in samples() {
+    for b in samples() {
+      found = a.range().relation_to(b.range()) else {
+        expect a.members().is_empty() or b.members().is_empty()
+        continue
+      }
+
+      expect Relation.all.filter(candidate => are_related(candidate, a.members(), b.members()))
+        == [found]
+      expect b.range().relation_to(a.range()) == found.converse
+      seen.add(found)
+    }
+  }
+
+  expect seen.size == 13
+}
+
+expect Ints.closed_open(1, 2).relation_to(Ints.closed(2, 3)) == :meets
+expect Ints.closed(1, 2).relation_to(Ints.closed(2, 3)) == :overlaps
+expect Ints.closed_open(1, 2).relation_to(Ints.open(2, 3)) == :before
+expect Ints.closed(1, 2).relation_to(Ints.closed(3, 4)) == :before
+expect Ints.point(2).relation_to(Ints.closed(2, 3)) == :starts
+expect Ints.point(2).relation_to(Ints.open(2, 3)) == :meets
+expect Ints.point(2).relation_to(Ints.point(2)) == :equals
+expect Ints.empty().relation_to(Ints.empty()) is none

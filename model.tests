@@ -4,7 +4,7 @@
 // has members just when it isn't empty. Four places are enough to arrange the ends of two ranges
 // in every possible way.
 
-import ./cutrange { End, Range }
+import ./cutrange { End, Range, Relation }
 
 const places = [0, 2, 4, 6]
 
@@ -51,4 +51,25 @@ pub fn runs(members: [Int]) -> List<List<Int>> {
   }
 
   found
+}
+
+// Whether a relation holds between two lists of members, neither of which is empty.
+pub fn are_related(relation: Relation, a: [Int], b: [Int]) -> Bool {
+  (a_first, a_last) = (a[0], a[a.size - 1])
+  (b_first, b_last) = (b[0], b[b.size - 1])
+  match relation {
+    :before => a_last + 1 < b_first
+    :meets => a_last + 1 == b_first
+    :overlaps => a_first < b_first <= a_last < b_last
+    :starts => a_first == b_first and a_last < b_last
+    :during => b_first < a_first and a_last < b_last
+    :finishes => b_first < a_first and a_last == b_last
+    :equals => a == b
+    :finished_by => are_related(:finishes, b, a)
+    :contains => are_related(:during, b, a)
+    :started_by => are_related(:starts, b, a)
+    :overlapped_by => are_related(:overlaps, b, a)
+    :met_by => are_related(:meets, b, a)
+    :after => are_related(:before, b, a)
+  }
 }

@@ -21,6 +21,14 @@ pub fn call_everything<T: Copy, O: Order<T>>(
   _ = range.span(other)
   _ = range.subtract(other)
   _ = range.clamp(value)
+  _ = range.relation_to(other)
+  _ = swapping_gives_the_converse(range, other)
+}
+
+fn swapping_gives_the_converse<T: Copy, O: Order<T>>(a: RangeBy<T, O>, b: RangeBy<T, O>) -> Bool {
+  claim if is_total<T, O>() { result }
+
+  b.relation_to(a) == a.relation_to(b)?.converse
 }
 
 // Most claims are only about total orders. These show that the usual orders are among them.
