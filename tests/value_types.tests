@@ -1,0 +1,87 @@
+// Uses the package as an importer does, with values other than small integers.
+
+import cutrange { End, Order, Range, RangeBy }
+import time { Date }
+
+// A variant has no `<`, so it needs an order of its own.
+type Weekday = monday | tuesday | wednesday | thursday | friday
+type MondayFirst {}
+
+MondayFirst is Order<Weekday> {
+  fn is_before(a: Weekday, b: Weekday) -> Bool { Int(a) < Int(b) }
+}
+
+type Days = RangeBy<Weekday, MondayFirst>
+
+test "a variant can be given an order" {
+  expect Days.closed(:tuesday, :thursday).clamp(:friday) == :thursday
+  expect "{Days.at_least(:monday).subtract(Days.point(:wednesday))}"
+    == "two([monday, wednesday), (wednesday, +inf))"
+}
+
+type IgnoringCase {}
+
+IgnoringCase is Order<Text> {
+  fn is_before(a: Text, b: Text) -> Bool { a.lower_ascii() < b.lower_ascii() }
+}
+
+type Names = RangeBy<Text, IgnoringCase>
+
+test "tied values count as the same value, except to ==" {
+  (quiet, loud) = (Names.closed("ann", "eve"), Names.closed("ANN", "EVE"))
+  expect quiet.contains("Bob") and quiet.clamp("EVE") == "EVE"
+  expect Names.closed_open("ann", "ANN").is_empty()
+  expect quiet.relation_to(loud) == :equals and quiet.subtract(loud) == :nothing
+  expect quiet != loud
+}
+
+test "where ends are tied, the first range's are kept" {
+  (quiet, loud) = (Names.closed("ann", "eve"), Names.closed("ANN", "EVE"))
+  expect quiet.intersection(loud) == quiet and quiet.span(loud) == quiet
+}
+
+type Floats = Range<F64>
+
+test "a NaN is above every number, and an infinite end isn't an unbounded one" {
+  (nan, infinity) = (0.0 / 0.0, F64.infinity())
+  expect not Floats.closed(-infinity, infinity).contains(nan)
+  expect Floats.at_least(0.0).contains(nan)
+  expect Floats.closed(0.0, 1.0).clamp(nan) == 1.0
+  expect Floats.closed(nan, 1.0).is_empty()
+  expect Floats.closed(0.0, infinity).relation_to(Floats.at_least(0.0)) == :starts
+  expect not Floats.greater_than(-0.0).contains(0.0)
+}
+
+test "a range can borrow its ends" {
+  line = "apple melon"
+  fruit = Range<Str>.closed_open(line[..5], line[6..])
+  expect fruit.contains("kiwi") and fruit.clamp("acorn") == "apple"
+}
+
+test "dates need no order of their own" {
+  day = Date { year: 2027, month: 1, day: 6 }
+  expect "{Range<Date>.at_least(day)}" == "[2027-01-06, +inf)"
+}
+
+test "a range can be a key" {
+  seen = Set.of([Range<Int>.closed(1, 2), Range<Int>.closed(5, 1), Range<Int>.empty()])
+  expect seen.size == 2
+}
+
+type Ends<T> = (End<T>, End<T>)
+
+fn laws_hold<T: Ordered + Copy>(first: Ends<T>, second: Ends<T>, value: T) -> Bool {
+  (a, b) = (Range<T>.new(first.0, first.1), Range<T>.new(second.0, second.1))
+  pieces_with_value = a.subtract(b).list().count(piece => piece.contains(value))
+  a.intersection(b).contains(value) == (a.contains(value) and b.contains(value))
+    and pieces_with_value == (if a.contains(value) and not b.contains(value) { 1 } else { 0 })
+    and b.relation_to(a) == a.relation_to(b)?.converse
+}
+
+test "the laws hold for any floats" (a: Ends<F64>, b: Ends<F64>, value: F64) {
+  expect laws_hold(a, b, value)
+}
+
+test "the laws hold for any keys" (a: Ends<List<u8>>, b: Ends<List<u8>>, value: List<u8>) {
+  expect laws_hold(a, b, value)
+}
