@@ -244,10 +244,9 @@ pub fn RangeBy.clamp(self, value: T) -> T fails ClampError {
   }
 
   claim (fails :empty) == @is_empty()
-  claim (fails :open_lower_end)
-    == (@ends() is some((:open(low), _)) and not O.is_before(low, value))
+  claim (fails :open_lower_end) == (@lower is :after(low) and not O.is_before(low, value))
   claim if is_total<T, O>() {
-    (fails :open_upper_end) == (@ends() is some((_, :open(high))) and not O.is_before(value, high))
+    (fails :open_upper_end) == (@upper is :before(high) and not O.is_before(value, high))
   }
 
   if @is_empty() { fail :empty }
