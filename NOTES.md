@@ -12,3 +12,9 @@
 4. Subtraction leaves at most two pieces, which hold just the values in the first range and outside the second.
 5. Exactly one relation holds between any two non-empty ranges, and swapping them gives its converse.
 6. Clamping gives the nearest value in the range. It fails just when the range is empty or the value would land on an open end.
+
+## Other rules
+- Where two ranges have tied ends, such as "ann" and "ANN" or 0.0 and -0.0, an intersection or a span keeps the first range's.
+- An end at a type's greatest or least value, or at a float's infinity, is still a bounded end. So the range above the largest Int isn't empty.
+- Clamping never steps to a neighbouring value. Clamping 9 into [1, 5) fails, and doesn't give 4.
+- A range prints its values as they are, with no quotes. That text is for people, and isn't meant to be read back.
