@@ -76,46 +76,68 @@ pub fn RangeBy.new(take lower: End<T>, take upper: End<T>) -> RangeBy<T, O> {
 }
 
 pub fn RangeBy.closed(take low: T, take high: T) -> RangeBy<T, O> {
+  claim if is_total<T, O>() { has_ends(result, :closed(old low), :closed(old high)) }
+
   RangeBy<T, O>.new(:closed(low), :closed(high))
 }
 
 pub fn RangeBy.open(take low: T, take high: T) -> RangeBy<T, O> {
+  claim if is_total<T, O>() { has_ends(result, :open(old low), :open(old high)) }
+
   RangeBy<T, O>.new(:open(low), :open(high))
 }
 
 // Includes low and leaves out high, so that one such range can start where another stops.
 pub fn RangeBy.closed_open(take low: T, take high: T) -> RangeBy<T, O> {
+  claim if is_total<T, O>() { has_ends(result, :closed(old low), :open(old high)) }
+
   RangeBy<T, O>.new(:closed(low), :open(high))
 }
 
 pub fn RangeBy.open_closed(take low: T, take high: T) -> RangeBy<T, O> {
+  claim if is_total<T, O>() { has_ends(result, :open(old low), :closed(old high)) }
+
   RangeBy<T, O>.new(:open(low), :closed(high))
 }
 
 pub fn RangeBy.at_least(take low: T) -> RangeBy<T, O> {
+  claim if is_total<T, O>() { has_ends(result, :closed(old low), :unbounded) }
+
   RangeBy<T, O>.new(:closed(low), :unbounded)
 }
 
 pub fn RangeBy.greater_than(take low: T) -> RangeBy<T, O> {
+  claim if is_total<T, O>() { has_ends(result, :open(old low), :unbounded) }
+
   RangeBy<T, O>.new(:open(low), :unbounded)
 }
 
 pub fn RangeBy.at_most(take high: T) -> RangeBy<T, O> {
+  claim if is_total<T, O>() { has_ends(result, :unbounded, :closed(old high)) }
+
   RangeBy<T, O>.new(:unbounded, :closed(high))
 }
 
 pub fn RangeBy.less_than(take high: T) -> RangeBy<T, O> {
+  claim if is_total<T, O>() { has_ends(result, :unbounded, :open(old high)) }
+
   RangeBy<T, O>.new(:unbounded, :open(high))
 }
 
 pub fn RangeBy.point(take value: T) -> RangeBy<T, O> {
+  claim if is_total<T, O>() { has_ends(result, :closed(old value), :closed(old value)) }
+
   RangeBy<T, O>.new(:closed(value), :closed(value))
 }
 
-pub fn RangeBy.all() -> RangeBy<T, O> { RangeBy<T, O>.new(:unbounded, :unbounded) }
+pub fn RangeBy.all() -> RangeBy<T, O> {
+  claim if is_total<T, O>() { has_ends(result, :unbounded, :unbounded) }
+
+  RangeBy<T, O>.new(:unbounded, :unbounded)
+}
 
 pub fn RangeBy.empty() -> RangeBy<T, O> {
-  claim result.is_empty()
+  claim result.is_empty() and every value: T { not result.contains(value) }
 
   RangeBy { lower: :above_all, upper: :below_all }
 }
@@ -324,6 +346,17 @@ pub spec fn is_total<T, O: Order<T>>() -> Bool {
       }
     }
   }
+}
+
+// What `new` claims of its result: it holds just the values between these ends, it's empty just
+// when they leave no room, and otherwise it gives them back.
+spec fn has_ends<T: Copy, O: Order<T>>(range: RangeBy<T, O>, lower: End<T>, upper: End<T>) -> Bool {
+  range.is_empty() == leave_no_room<T, O>(lower, upper)
+    and (range.is_empty() or identical(range.ends(), some((lower, upper))))
+    and every value: T {
+      range.contains(value)
+        == (lower_admits<T, O>(lower, value) and upper_admits<T, O>(upper, value))
+    }
 }
 
 spec fn lower_admits<T: Copy, O: Order<T>>(lower: End<T>, value: T) -> Bool {

@@ -10,7 +10,21 @@ pub fn call_everything<T: Copy, O: Order<T>>(
   upper: End<T>,
   other: RangeBy<T, O>,
   value: T,
+  low: T,
+  high: T,
 ) {
+  _ = RangeBy<T, O>.closed(low, high)
+  _ = RangeBy<T, O>.open(low, high)
+  _ = RangeBy<T, O>.closed_open(low, high)
+  _ = RangeBy<T, O>.open_closed(low, high)
+  _ = RangeBy<T, O>.at_least(low)
+  _ = RangeBy<T, O>.greater_than(low)
+  _ = RangeBy<T, O>.at_most(high)
+  _ = RangeBy<T, O>.less_than(high)
+  _ = RangeBy<T, O>.point(value)
+  _ = RangeBy<T, O>.all()
+  _ = RangeBy<T, O>.empty()
+
   range = RangeBy<T, O>.new(lower, upper)
   _ = range.is_empty()
   _ = range.contains(value)
