@@ -1,6 +1,7 @@
 // This file is only here for its proofs. It has no "pub module" line, so the package's users can't
 // import it.
 
+import time { Date }
 import ./cutrange { End, Natural, Order, RangeBy, is_total }
 
 // A generic function is usually proved just for the types that it's called with. But this one is
@@ -51,7 +52,61 @@ pub proof fn natural_orders_are_total() {
   claim is_total<Text, Natural>()
   claim is_total<List<u8>, Natural>()
   claim is_total<Moment, Natural>()
+  claim is_total<Date, Natural>()
+  claim is_total<(Int, Int), Natural>()
+  claim is_total<Slot, Natural>()
+  claim is_total<RowKey, Natural>()
+  claim is_total<VersionedKey, Natural>()
   claim is_total<F64, Natural>()
+  claim is_total<(F64, F64), Natural>()
+}
+
+// Tuples that a calendar or a storage engine would use.
+type Slot = (Date, Int)
+type RowKey = (Text, Int)
+type VersionedKey = (List<u8>, u64)
+
+// A reversed order is total too, and so is one that ties everything. These say which order it is.
+pub proof fn natural_orders_agree_with_less_than() {
+  claim agrees_with_less_than<Int>()
+  claim agrees_with_less_than<Text>()
+  claim agrees_with_less_than<List<u8>>()
+  claim agrees_with_less_than<Moment>()
+  claim agrees_with_less_than<Date>()
+  claim agrees_with_less_than<(Int, Int)>()
+  claim agrees_with_less_than<Slot>()
+  claim agrees_with_less_than<RowKey>()
+  claim agrees_with_less_than<VersionedKey>()
+}
+
+pub proof fn dates_come_in_calendar_order(a: Date, b: Date) {
+  claim is_before<Date, Natural>(a, b) == (a.day_number() < b.day_number())
+}
+
+pub proof fn a_nan_comes_last(a: F64, b: F64) {
+  claim is_before<F64, Natural>(a, b) == with_nan_last(a.is_nan(), b.is_nan(), a < b)
+}
+
+pub proof fn a_pair_that_holds_a_nan_comes_last(a: (F64, F64), b: (F64, F64)) {
+  claim is_before<(F64, F64), Natural>(a, b)
+    == with_nan_last(a.0.is_nan() or a.1.is_nan(), b.0.is_nan() or b.1.is_nan(), a < b)
+}
+
+spec fn is_before<T, O: Order<T>>(a: T, b: T) -> Bool { O.is_before(a, b) }
+
+spec fn agrees_with_less_than<T: Ordered>() -> Bool {
+  every a: T {
+    every b: T { is_before<T, Natural>(a, b) == (a < b) }
+  }
+}
+
+// Whether a should be before b, given which of them hold a NaN and what `<` says.
+spec fn with_nan_last(a_has_nan: Bool, b_has_nan: Bool, is_less: Bool) -> Bool {
+  match (a_has_nan, b_has_nan) {
+    (false, false) => is_less
+    (false, true) => true
+    (true, _) => false
+  }
 }
 
 data Player { name: Text, score: Int }
