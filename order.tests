@@ -33,3 +33,51 @@ test "the natural order is total on tuples that hold a NaN" {
     }
   }
 }
+
+// Each group's values have to be tied with each other, and before those of every later group.
+fn expect_ranking<T: Ordered>(groups: List<List<T>>) {
+  for a_rank, a_group in groups {
+    for b_rank, b_group in groups {
+      for a in a_group {
+        for b in b_group { expect is_naturally_before(a, b) == (a_rank < b_rank) }
+      }
+    }
+  }
+}
+
+test "tuples that hold a NaN come last and are tied, wherever the NaN is" {
+  infinity = F64.infinity()
+  expect_ranking<(F64, F64)>([
+    [(-infinity, 1.0)],
+    [(0.0, 0.0), (-0.0, 0.0), (0.0, -0.0)],
+    [(0.0, infinity)],
+    [(1.0, -infinity)],
+    [(infinity, infinity)],
+    [(-infinity, nan), (0.0, nan), (1.0, nan), (nan, 0.0), (nan, 1.0), (nan, nan)],
+  ])
+
+  expect_ranking<(Text, (F64, Int))>([
+    [("ann", (0.0, 2))],
+    [("bob", (0.0, 1))],
+    [("ann", (nan, 1)), ("bob", (nan, 2))],
+  ])
+}
+
+data Reading { sensor: Int, level: F64 }
+
+Reading is Ordered
+
+test "so do lists and records that hold a NaN" {
+  expect_ranking<List<F64>>([[[]], [[0.0]], [[0.0, 1.0]], [[1.0]], [[nan], [0.0, nan, 1.0]]])
+  expect_ranking<Reading>([
+    [Reading { sensor: 1, level: 9.0 }],
+    [Reading { sensor: 2, level: 0.0 }],
+    [Reading { sensor: 1, level: nan }, Reading { sensor: 3, level: nan }],
+  ])
+}
+
+test "a NaN's sign, payload and width make no difference" {
+  nan_bits: List<u64> = [0x7ff8_0000_0000_0000, 0xfff8_0000_0000_0000, 0x7ff0_0000_0000_0001]
+  expect_ranking<F64>([[-F64.infinity()], [F64.infinity()], nan_bits.map(F64.from_bits)])
+  expect_ranking<F32>([[-1.0], [-0.0, 0.0], [F32.infinity()], [F32(nan)]])
+}
