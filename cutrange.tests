@@ -1,27 +1,16 @@
-import ./model { are_related, members_of, probes, runs, samples }
+import ./model { probes }
+import ./scale { Scale }
 
 type Ints = Range<Int>
 
-test "a range holds just the values between its ends" {
-  for sample in samples() {
-    expect members_of(sample.range()) == sample.members()
-    expect sample.range().is_empty() == sample.members().is_empty()
-  }
-}
+fn integers() -> Scale<Int, Natural> { Scale<Int, Natural>.without_ties(probes) }
 
-test "a range gives back its ends, unless it's empty" {
-  for sample in samples() {
-    ends = if sample.members().is_empty() { none } else { some((sample.lower, sample.upper)) }
-    expect sample.range().ends() == ends
-  }
-}
+test "a range holds just the values between its ends" { integers().compare_members() }
+
+test "a range gives back its ends, unless it's empty" { integers().compare_ends() }
 
 test "ranges are equal just when the model gives them the same members" {
-  for a in samples() {
-    for b in samples() {
-      expect (a.range() == b.range()) == (a.members() == b.members())
-    }
-  }
+  integers().compare_equality()
 }
 
 test "the open range between neighbouring integers isn't empty" {
@@ -49,26 +38,11 @@ expect Ints.closed(5, 1) == Ints.empty()
 expect Ints.closed_open(3, 3) == Ints.empty()
 
 test "an intersection holds just the values that are in both ranges" {
-  for a in samples() {
-    for b in samples() {
-      common = a.members().filter(value => b.members().has(value))
-      expect members_of(a.range().intersection(b.range())) == common
-      expect a.range().intersection(b.range()).is_empty() == common.is_empty()
-      expect a.range().intersects(b.range()) == not common.is_empty()
-      expect a.range().encloses(b.range()) == (common == b.members())
-    }
-  }
+  integers().compare_intersections()
 }
 
 test "a span holds just the values from the least member of either range to the greatest" {
-  for a in samples() {
-    for b in samples() {
-      either = a.members() + b.members()
-      spanned = probes.filter(probe => either.any(x => x <= probe) and either.any(x => x >= probe))
-      expect members_of(a.range().span(b.range())) == spanned
-      expect a.range().span(b.range()).is_empty() == spanned.is_empty()
-    }
-  }
+  integers().compare_spans()
 }
 
 expect Ints.closed(1, 3).intersection(Ints.closed(3, 5)) == Ints.point(3)
@@ -78,12 +52,7 @@ expect Ints.point(1).span(Ints.open(4, 5)) == Ints.closed_open(1, 5)
 expect Ints.closed(90, 80).span(Ints.closed(1, 2)) == Ints.closed(1, 2)
 
 test "subtraction leaves a piece for each run of values that are only in the first range" {
-  for a in samples() {
-    for b in samples() {
-      left = a.members().filter(value => not b.members().has(value))
-      expect a.range().subtract(b.range()).list().map(members_of) == runs(left)
-    }
-  }
+  integers().compare_subtractions()
 }
 
 expect Ints.closed(1, 5).subtract(Ints.point(3))
@@ -94,23 +63,7 @@ expect Ints.closed(1, 5).subtract(Ints.empty()) == :one(Ints.closed(1, 5))
 expect Ints.closed(1, 5).subtract(Ints.all()) == :nothing
 
 test "clamping gives the nearest member, unless that's the gap beside an open end" {
-  for sample in samples() {
-    for value in probes {
-      range = sample.range()
-      nearest = sample.members().min_by(member => (member - value).abs()) else {
-        expect range.clamp(value) fails :empty
-        continue
-      }
-
-      if nearest == value or nearest % 2 == 0 {
-        expect range.clamp(value) == nearest
-      } else if value < nearest {
-        expect range.clamp(value) fails :open_lower_end
-      } else {
-        expect range.clamp(value) fails :open_upper_end
-      }
-    }
-  }
+  integers().compare_clamping()
 }
 
 expect Ints.closed_open(1, 5).clamp(Int.min_value()) == 1
@@ -122,22 +75,7 @@ expect "{ClampError.open_lower_end}" == "clamping would land on the range's open
 expect "{ClampError.open_upper_end}" == "clamping would land on the range's open upper end"
 
 test "exactly one relation holds between non-empty ranges, and swapping gives its converse" {
-  var seen = Set<Relation>()
-  for a in samples() {
-    for b in samples() {
-      found = a.range().relation_to(b.range()) else {
-        expect a.members().is_empty() or b.members().is_empty()
-        continue
-      }
-
-      expect Relation.all.filter(candidate => are_related(candidate, a.members(), b.members()))
-        == [found]
-      expect b.range().relation_to(a.range()) == found.converse
-      seen.add(found)
-    }
-  }
-
-  expect seen.size == 13
+  integers().compare_relations()
 }
 
 expect Ints.closed_open(1, 2).relation_to(Ints.closed(2, 3)) == :meets

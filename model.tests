@@ -4,7 +4,7 @@
 // has members just when it isn't empty. Four places are enough to arrange the ends of two ranges
 // in every possible way.
 
-import ./cutrange { End, Range, Relation }
+import ./cutrange { End, Relation }
 
 const places = [0, 2, 4, 6]
 
@@ -18,8 +18,6 @@ pub fn samples() -> List<Sample> {
   for place in places { ends.extend([:closed(place), :open(place)]) }
   ends.flat_map(lower => ends.map(upper => Sample { lower, upper }))
 }
-
-pub fn Sample.range(self) -> Range<Int> { Range<Int>.new(@lower, @upper) }
 
 pub fn Sample.members(self) -> List<Int> {
   probes.filter(probe => {
@@ -38,9 +36,6 @@ pub fn Sample.members(self) -> List<Int> {
     is_high_enough and is_low_enough
   })
 }
-
-// The members according to the real code, to compare with the model's.
-pub fn members_of(range: Range<Int>) -> List<Int> { probes.filter(probe => range.contains(probe)) }
 
 // Splits a list of members wherever a probe is missing.
 pub fn runs(members: [Int]) -> List<List<Int>> {

@@ -1,0 +1,158 @@
+// Compares ranges of any type, in any order, with the model.
+
+import ./cutrange { End, Order, RangeBy, Relation }
+import ./model { Sample, are_related, probes, runs, samples }
+
+// The values that stand for the model's probes, from least to greatest. Each group is of values
+// that are tied. What's expected comes from their places here, and never from asking the order.
+pub data Scale<T: Copy + Equal + Owned, O: Order<T>> { groups: List<List<T>> }
+  where groups.size == probes.size
+
+pub fn Scale.without_ties(values: [T]) -> Scale<T, O> {
+  Scale { groups: values.map(value => [value].list()) }
+}
+
+// Ends and probes take different values of a group, so that they meet by a tie where there is one.
+type Role = first_lower | first_upper | other
+
+fn Scale.value(self, probe: Int, role: Role) -> T {
+  group = @groups[probe - probes[0]]
+  group[Int(role) % group.size]
+}
+
+fn Scale.end(self, end: End<Int>, role: Role) -> End<T> {
+  match end {
+    :closed(place) => :closed(@value(place, role))
+    :open(place) => :open(@value(place, role))
+    :unbounded => :unbounded
+  }
+}
+
+// The sample as the range that an operation is called on.
+fn Scale.first(self, sample: Sample) -> RangeBy<T, O> {
+  RangeBy<T, O>.new(@end(sample.lower, :first_lower), @end(sample.upper, :first_upper))
+}
+
+// The sample as the range that an operation is given.
+fn Scale.second(self, sample: Sample) -> RangeBy<T, O> {
+  RangeBy<T, O>.new(@end(sample.lower, :other), @end(sample.upper, :other))
+}
+
+// The members according to the real code, to compare with the model's.
+fn Scale.members_of(self, range: RangeBy<T, O>) -> List<Int> {
+  probes.filter(probe => range.contains(@value(probe, :other)))
+}
+
+pub fn Scale.compare_everything(self) {
+  @compare_members()
+  @compare_ends()
+  @compare_equality()
+  @compare_intersections()
+  @compare_spans()
+  @compare_subtractions()
+  @compare_clamping()
+  @compare_relations()
+}
+
+pub fn Scale.compare_members(self) {
+  for sample in samples() {
+    expect @members_of(@first(sample)) == sample.members()
+    expect @first(sample).is_empty() == sample.members().is_empty()
+  }
+}
+
+pub fn Scale.compare_ends(self) {
+  for sample in samples() {
+    given = (@end(sample.lower, :first_lower), @end(sample.upper, :first_upper))
+    expect @first(sample).ends() == if sample.members().is_empty() { none } else { some(given) }
+  }
+}
+
+pub fn Scale.compare_equality(self) {
+  for a in samples() {
+    for b in samples() {
+      expect (@first(a) == @first(b)) == (a.members() == b.members())
+    }
+  }
+}
+
+pub fn Scale.compare_intersections(self) {
+  for a in samples() {
+    for b in samples() {
+      (first, second) = (@first(a), @second(b))
+      common = a.members().filter(value => b.members().has(value))
+      expect @members_of(first.intersection(second)) == common
+      expect first.intersection(second).is_empty() == common.is_empty()
+      expect first.intersects(second) == not common.is_empty()
+      expect first.encloses(second) == (common == b.members())
+    }
+  }
+}
+
+pub fn Scale.compare_spans(self) {
+  for a in samples() {
+    for b in samples() {
+      span = @first(a).span(@second(b))
+      either = a.members() + b.members()
+      spanned = probes.filter(probe => either.any(x => x <= probe) and either.any(x => x >= probe))
+      expect @members_of(span) == spanned
+      expect span.is_empty() == spanned.is_empty()
+    }
+  }
+}
+
+pub fn Scale.compare_subtractions(self) {
+  for a in samples() {
+    for b in samples() {
+      left = a.members().filter(value => not b.members().has(value))
+      expect @first(a).subtract(@second(b)).list().map(piece => @members_of(piece)) == runs(left)
+    }
+  }
+}
+
+pub fn Scale.compare_clamping(self) {
+  for sample in samples() {
+    for probe in probes {
+      (range, value) = (@first(sample), @value(probe, :other))
+      nearest = sample.members().min_by(member => (member - probe).abs()) else {
+        expect range.clamp(value) fails :empty
+        continue
+      }
+
+      if nearest == probe {
+        expect is_same(range.clamp(value), value)
+      } else if nearest % 2 == 0 {
+        role: Role = if probe < nearest { :first_lower } else { :first_upper }
+        expect range.clamp(value) == @value(nearest, role)
+      } else if probe < nearest {
+        expect range.clamp(value) fails :open_lower_end
+      } else {
+        expect range.clamp(value) fails :open_upper_end
+      }
+    }
+  }
+}
+
+// A NaN that comes back unchanged still isn't `==` to itself.
+fn is_same<T: Equal>(a: T, b: T) -> Bool { a == b or (a != a and b != b) }
+
+pub fn Scale.compare_relations(self) {
+  var seen = Set<Relation>()
+  for a in samples() {
+    for b in samples() {
+      (first, second) = (@first(a), @second(b))
+      found = first.relation_to(second) else {
+        expect a.members().is_empty() or b.members().is_empty()
+        continue
+      }
+
+      (a_members, b_members) = (a.members(), b.members())
+      expect Relation.all.filter(candidate => are_related(candidate, a_members, b_members))
+        == [found]
+      expect second.relation_to(first) == found.converse
+      seen.add(found)
+    }
+  }
+
+  expect seen.size == 13
+}
