@@ -1,6 +1,6 @@
 // Compares every operation with the model, for orders and types other than small integers.
 
-import cutrange { Order }
+import cutrange { Natural, Order }
 import ../scale { Scale }
 
 type Descending {}
@@ -35,4 +35,37 @@ test "an order with ties agrees with the model" {
   names: List<Text> = ["Ann", "Bob", "Cy", "Di", "Eve", "Flo", "Gus", "Hal", "Ivy"]
   groups = names.map(name => [name.lower_ascii(), name.upper_ascii(), name].list())
   Scale<Text, IgnoringCase> { groups }.compare_everything()
+}
+
+test "keys with versions agree with the model, even where one key is a prefix of another" {
+  keys: List<(List<u8>, u64)> = [
+    ([], 0),
+    ([], u64.max_value()),
+    ([0], 0),
+    ([0], 1),
+    ([0, 0], 0),
+    ([0x7f, 0xff], 9),
+    ([0x80], 0),
+    ([0xff], u64.max_value()),
+    ([0xff, 0], 0),
+  ]
+
+  Scale<(List<u8>, u64), Natural>.without_ties(keys).compare_everything()
+}
+
+test "floats agree with the model, with both zeros, an infinite end and a NaN" {
+  (tiny, infinity) = (F64.from_bits(1), F64.infinity())
+  groups: List<List<F64>> = [
+    [-infinity],
+    [-F64.max_value()],
+    [-tiny],
+    [-0.0, 0.0, 0.0],
+    [tiny],
+    [1.0],
+    [F64.max_value()],
+    [infinity],
+    [0.0 / 0.0],
+  ]
+
+  Scale<F64, Natural> { groups }.compare_everything()
 }
