@@ -12,6 +12,21 @@ pub type Side = below | level | above
 
 // Nothing is known of a value's neighbours, so the cut after 1 is below the cut before 2.
 pub fn Cut.is_below(self, other: Cut<T, O>) -> Bool {
+  // The claims on ranges are written in terms of this function, so these two say all that it does.
+  // Cuts beside values go by those values, and at a tie, by which side of the value they're on.
+  claim if self is :before(a) | :after(a) and other is :before(b) | :after(b) {
+    match (O.is_before(a, b), O.is_before(b, a)) {
+      (true, false) => result
+      (false, true) => not result
+      (false, false) => result == (self is :before(_) and other is :after(_))
+      (true, true) => true  // No total order says this.
+    }
+  }
+
+  claim if self is :below_all | :above_all or other is :below_all | :above_all {
+    result == (self is not :above_all and other is not :below_all)
+  }
+
   match self {
     :below_all => other is not :below_all
     :before(value) => other.is_above_value(value)

@@ -148,6 +148,7 @@ fn between<T: Copy, O: Order<T>>(take lower: Cut<T, O>, take upper: Cut<T, O>) -
 
 // This goes by the cuts alone. So the open range from 1 to 2 isn't empty, though no Int is in it.
 pub fn RangeBy.is_empty(self) -> Bool {
+  claim result == not @lower.is_below(@upper)
   claim if result {
     every value: T { not @contains(value) }
   }
