@@ -190,6 +190,8 @@ pub fn RangeBy.intersection(self, other: RangeBy<T, O>) -> RangeBy<T, O> {
     }
   }
 
+  claim if is_total<T, O>() { keeps_tied_ends(result, self) }
+
   between(@lower.max(other.lower), @upper.min(other.upper))
 }
 
@@ -219,6 +221,8 @@ pub fn RangeBy.span(self, other: RangeBy<T, O>) -> RangeBy<T, O> {
       if cover.encloses(self) and cover.encloses(other) { cover.encloses(result) }
     }
   }
+
+  claim if is_total<T, O>() { keeps_tied_ends(result, self) }
 
   between(@lower.min(other.lower), @upper.max(other.upper))
 }
@@ -382,6 +386,13 @@ spec fn leave_no_room<T: Copy, O: Order<T>>(lower: End<T>, upper: End<T>) -> Boo
   (:closed(high) | :open(high)) = upper else return false
   O.is_before(high, low)
     or (not O.is_before(low, high) and (lower is :open(_) or upper is :open(_)))
+}
+
+// Each end of the range that's tied with the first's is the first's own, and not just a value like
+// it.
+spec fn keeps_tied_ends<T: Copy, O: Order<T>>(range: RangeBy<T, O>, first: RangeBy<T, O>) -> Bool {
+  (identical(range.lower, first.lower) or not coincide(range.lower, first.lower))
+    and (identical(range.upper, first.upper) or not coincide(range.upper, first.upper))
 }
 
 // Allen's definitions, with cuts as the endpoints.
