@@ -2,7 +2,7 @@
 // import it.
 
 import time { Date }
-import ./cutrange { End, Natural, Order, RangeBy, is_total }
+import ./cutrange { End, Natural, Order, Range, RangeBy, is_total }
 
 // A generic function is usually proved just for the types that it's called with. But this one is
 // public and has no claim, so all that it calls has to be proved for any type and any order.
@@ -117,3 +117,33 @@ BestFirst is Order<Player> {
 }
 
 pub proof fn a_total_order_may_have_ties() { claim is_total<Player, BestFirst>() }
+
+// What would hurt a user, in their own terms: with `<`, and with no cuts, orders or conditions.
+
+// A room is never booked twice for a night, and no guest is turned away from a room that's free.
+pub proof fn stays_clash_just_when_they_share_a_night(a: (Date, Date), b: (Date, Date)) {
+  spec first = Range<Date>.closed_open(a.0, a.1)
+  spec second = Range<Date>.closed_open(b.0, b.1)
+  spec later_arrival = if a.0 < b.0 { b.0 } else { a.0 }
+
+  claim every night: Date { first.contains(night) == (a.0 <= night < a.1) }
+  claim first.intersects(second) == (later_arrival < a.1 and later_arrival < b.1)
+}
+
+// A scan that's split at a file's bounds reads each of its keys once, and reads no others.
+pub proof fn a_split_scan_reads_each_key_once(
+  from: VersionedKey,
+  until: VersionedKey,
+  smallest: VersionedKey,
+  largest: VersionedKey,
+  key: VersionedKey,
+) {
+  spec scan = Range<VersionedKey>.closed_open(from, until)
+  spec file = Range<VersionedKey>.closed(smallest, largest)
+  spec is_wanted = from <= key < until
+  spec is_in_file = smallest <= key <= largest
+
+  claim scan.intersection(file).contains(key) == (is_wanted and is_in_file)
+  claim scan.subtract(file).list().count(piece => piece.contains(key))
+    == if is_wanted and not is_in_file { 1 } else { 0 }
+}
