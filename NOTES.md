@@ -12,9 +12,12 @@
 4. Subtraction leaves at most two pieces, which hold just the values in the first range and outside the second.
 5. Exactly one relation holds between any two non-empty ranges, and swapping them gives its converse.
 6. Clamping gives the nearest value in the range. It fails just when the range is empty or the value would land on an open end.
+7. The default order is that of `<`, except that the values that are or hold a NaN come last.
 
 ## Other rules
 - Where two ranges have tied ends, such as "ann" and "ANN" or 0.0 and -0.0, an intersection or a span keeps the first range's.
+- Clamping a value from outside gives the nearer end's own value, even if the other end is tied with it.
+- All the values that are or hold a NaN are tied, such as (0, NaN) and (9, NaN). One can be an end, but the range then isn't `==` to itself.
 - An end at a type's greatest or least value, or at a float's infinity, is still a bounded end. So the range above the largest Int isn't empty.
 - Clamping never steps to a neighbouring value. Clamping 9 into [1, 5) fails, and doesn't give 4.
 - A range prints its values as they are, with no quotes. That text is for people, and isn't meant to be read back.

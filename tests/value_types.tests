@@ -52,6 +52,21 @@ test "a NaN is above every number, and an infinite end isn't an unbounded one" {
   expect not Floats.greater_than(-0.0).contains(0.0)
 }
 
+test "a NaN can be an end, though such a range isn't == to itself" {
+  nan = 0.0 / 0.0
+  (numbers, nans) = (Floats.less_than(nan), Floats.point(nan))
+  expect numbers.contains(F64.infinity()) and not numbers.contains(nan)
+  expect nans.contains(nan) and nans.clamp(1.0).is_nan()
+  expect numbers.relation_to(nans) == :meets
+  expect nans.relation_to(Floats.point(nan)) == :equals and nans != Floats.point(nan)
+}
+
+test "a tuple that holds a NaN is above a range, even if its first part is inside" {
+  square = Range<(F64, F64)>.closed((0.0, 0.0), (2.0, 2.0))
+  expect not square.contains((1.0, 0.0 / 0.0))
+  expect square.clamp((each(-1.0, 1.0), 0.0 / 0.0)) == (2.0, 2.0)
+}
+
 test "a range can borrow its ends" {
   line = "apple melon"
   fruit = Range<Str>.closed_open(line[..5], line[6..])
