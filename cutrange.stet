@@ -242,6 +242,8 @@ pub fn RangeBy.subtract(self, other: RangeBy<T, O>) -> Pieces<RangeBy<T, O>> {
   // A range is only split where there's a gap.
   claim if is_total<T, O>() and result is :two(first, second) { first.upper.is_below(second.lower) }
 
+  claim if is_total<T, O>() { result.list().all(piece => keeps_tied_ends(piece, self)) }
+
   if @is_empty() { return :nothing }
   if not @intersects(other) { return :one(self) }
 

@@ -38,6 +38,9 @@ test "tied values count as the same value, except to ==" {
 test "where ends are tied, the first range's are kept" {
   (quiet, loud) = (Names.closed("ann", "eve"), Names.closed("ANN", "EVE"))
   expect quiet.intersection(loud) == quiet and quiet.span(loud) == quiet
+  expect quiet.subtract(Names.less_than("ANN")) == :one(quiet)
+  expect quiet.subtract(Names.open("ANN", "EVE"))
+    == :two(Names.closed("ann", "ANN"), Names.closed("EVE", "eve"))
 }
 
 type Floats = Range<F64>
