@@ -16,7 +16,6 @@
 
 ## Other rules
 - Where two ranges have tied lower ends or tied upper ends, such as "ann" and "ANN" or 0.0 and -0.0, an intersection or a span keeps the first range's.
-- Clamping a value from outside gives the nearer end's own value, even if the other end is tied with it.
 - All the values that are or hold a NaN are tied, such as (0, NaN) and (9, NaN). One can be an end, but the range then isn't `==` to itself.
 - An end at a type's greatest or least value, or at a float's infinity, is still a bounded end. So the range above the largest Int isn't empty.
 - Clamping never steps to a neighbouring value. Clamping 9 into [1, 5) fails, and doesn't give 4.

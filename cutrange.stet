@@ -272,6 +272,15 @@ pub fn RangeBy.clamp(self, value: T) -> T fails ClampError {
     }
   }
 
+  // A value from outside lands on the nearer end's own value, even if the two ends are tied.
+  claim if is_total<T, O>() and @lower is :before(low) and O.is_before(value, low) {
+    succeeds and identical(result, low)
+  }
+
+  claim if is_total<T, O>() and @upper is :after(high) and O.is_before(high, value) {
+    succeeds and identical(result, high)
+  }
+
   claim (fails :empty) == @is_empty()
   claim (fails :open_lower_end) == (@lower is :after(low) and not O.is_before(low, value))
   claim if is_total<T, O>() {
