@@ -109,6 +109,20 @@ spec fn with_nan_last(a_has_nan: Bool, b_has_nan: Bool, is_less: Bool) -> Bool {
   }
 }
 
+// `==` goes by a range's fields, so a second way to store the same range would break it.
+pub proof fn ranges_are_equal_just_when_each_encloses_the_other() {
+  claim equality_agrees_with_enclosing<Int>()
+  claim equality_agrees_with_enclosing<Text>()
+  claim equality_agrees_with_enclosing<List<u8>>()
+  claim equality_agrees_with_enclosing<Date>()
+}
+
+spec fn equality_agrees_with_enclosing<T: Ordered + Copy>() -> Bool {
+  every a: Range<T> {
+    every b: Range<T> { (a == b) == (a.encloses(b) and b.encloses(a)) }
+  }
+}
+
 data Player { name: Text, score: Int }
 type BestFirst {}
 
