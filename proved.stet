@@ -53,6 +53,14 @@ pub proof fn natural_orders_are_total() {
   claim is_total<List<u8>, Natural>()
   claim is_total<Moment, Natural>()
   claim is_total<Date, Natural>()
+  claim is_total<u64, Natural>()
+  claim is_total<i128, Natural>()
+  claim is_total<Money, Natural>()
+  claim is_total<Duration, Natural>()
+  claim is_total<Char, Natural>()
+  claim is_total<Str, Natural>()
+  claim is_total<[u8; 16], Natural>()
+  claim is_total<Version, Natural>()
   claim is_total<(Int, Int), Natural>()
   claim is_total<Slot, Natural>()
   claim is_total<RowKey, Natural>()
@@ -60,6 +68,11 @@ pub proof fn natural_orders_are_total() {
   claim is_total<F64, Natural>()
   claim is_total<(F64, F64), Natural>()
 }
+
+type Money = Decimal(2)
+data Version { major: Int, minor: Int }
+
+Version is Ordered
 
 // Tuples that a calendar or a storage engine would use.
 type Slot = (Date, Int)
@@ -73,6 +86,14 @@ pub proof fn natural_orders_agree_with_less_than() {
   claim agrees_with_less_than<List<u8>>()
   claim agrees_with_less_than<Moment>()
   claim agrees_with_less_than<Date>()
+  claim agrees_with_less_than<u64>()
+  claim agrees_with_less_than<i128>()
+  claim agrees_with_less_than<Money>()
+  claim agrees_with_less_than<Duration>()
+  claim agrees_with_less_than<Char>()
+  claim agrees_with_less_than<Str>()
+  claim agrees_with_less_than<[u8; 16]>()
+  claim agrees_with_less_than<Version>()
   claim agrees_with_less_than<(Int, Int)>()
   claim agrees_with_less_than<Slot>()
   claim agrees_with_less_than<RowKey>()
