@@ -2,7 +2,8 @@
 
 ## Open questions about the spec
 - **What does "any type the user can totally order" cover?** Stet's `<` leaves out variants, and only orders a record by its fields. So a range uses `<` by default, and a user can name an order of their own for any type.
-- **Do floats count?** A NaN keeps `<` from being total. Floats are accepted, and a NaN comes after every other value, infinity included. So clamping a NaN into [0, 1] gives 1.
+- **Do floats count?** A NaN keeps `<` from being total. Floats are accepted, and a NaN comes after every other value, infinity included. So clamping a NaN into [0, 1] gives 1, and [0, NaN] holds every number from 0 up, with no warning. The alternative is to refuse a NaN, which adds a failure to clamping and to the constructors.
+- **Where does a key with a NaN inside it belong?** It comes last, whatever its other parts are. So a scan from (1, 0) to (5, 0) skips (3, NaN), though `<` puts it between them, and a scan from (9, 0) up includes it. The default order can't look inside a value, and `<` alone isn't total. A user's own order can keep such a key in its place. The alternative is to refuse it, as above.
 - **Are reversed ends, as in [5, 1], a mistake?** Emptiness is judged from the cuts alone, so they make the empty range, and aren't refused or swapped.
 
 ## Rules that must always hold

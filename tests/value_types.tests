@@ -1,6 +1,6 @@
 // Uses the package as an importer does, with values other than small integers.
 
-import cutrange { End, Order, Range, RangeBy }
+import cutrange { End, Natural, Order, Range, RangeBy }
 import time { Date }
 
 // A variant has no `<`, so it needs an order of its own.
@@ -68,6 +68,24 @@ test "a tuple that holds a NaN is above a range, even if its first part is insid
   square = Range<(F64, F64)>.closed((0.0, 0.0), (2.0, 2.0))
   expect not square.contains((1.0, 0.0 / 0.0))
   expect square.clamp((each(-1.0, 1.0), 0.0 / 0.0)) == (2.0, 2.0)
+}
+
+type Reading = (Int, F64)
+type SensorFirst {}
+
+SensorFirst is Order<Reading> {
+  fn is_before(a: Reading, b: Reading) -> Bool {
+    if a.0 == b.0 { Natural.is_before(a.1, b.1) } else { a.0 < b.0 }
+  }
+}
+
+test "an order that goes part by part keeps a key that holds a NaN in its place" {
+  from = (1, 0.0)
+  until = (5, 0.0)
+  reading = (3, 0.0 / 0.0)
+  expect from < reading < until
+  expect not Range<Reading>.closed_open(from, until).contains(reading)
+  expect RangeBy<Reading, SensorFirst>.closed_open(from, until).contains(reading)
 }
 
 test "a range can borrow its ends" {
