@@ -1,0 +1,48 @@
+fn expect_same(chunked: ChunkedList<Int>, plain: [Int]) {
+  expect chunked.list() == plain and chunked.size() == plain.size
+  for at, item in plain { expect chunked.item(at) == item }
+  expect chunked.chunks.all(chunk => 1 <= chunk.items.size <= chunk_capacity)
+}
+
+fn numbers(size: Size) -> List<Int> { List.filled_by(size, at => at) }
+
+// The places at and beside the edges of three full chunks.
+const edges = [0, 1, 1023, 1024, 1025, 2047, 2048, 2049, 3071, 3072]
+
+expect edges.last() == 3 * chunk_capacity
+
+test "a chunked list gives back its items, and finds each by a search" {
+  plain = numbers(Size(each(edges)))
+  chunked = ChunkedList<Int>.of(plain)
+  expect_same(chunked, plain)
+  for limit in 0..=plain.size {
+    expect chunked.partition_point(item => item < limit) == limit
+  }
+}
+
+test "any run can be removed, and an item put in its place" {
+  (from, to) = (each(edges), each(edges))
+  if from > to { return }
+
+  var plain = numbers(3 * chunk_capacity)
+  var chunked = ChunkedList<Int>.of(plain)
+  plain.remove_range(from, to)
+  chunked.remove_range(from, to)
+  expect_same(chunked, plain)
+
+  plain.insert(from, -1)
+  chunked.insert(from, -1)
+  expect_same(chunked, plain)
+}
+
+test "chunks split as a list grows at its start, its middle or its end" {
+  halves = each(0, 1, 2)
+  var plain = List<Int>(), chunked = ChunkedList<Int>.of([])
+  for item in 0..3 * chunk_capacity {
+    at = plain.size * halves / 2
+    plain.insert(at, item)
+    chunked.insert(at, item)
+  }
+
+  expect_same(chunked, plain)
+}
