@@ -13,12 +13,14 @@ type Chunk<Item: Copy> { start: Int, items: List<Item> }
 
 fn Chunk.end(self) -> Int { @start + @items.size }
 
-pub fn ChunkedList.of(items: [Item]) -> ChunkedList<Item> {
-  var chunks = List<Chunk<Item>>(), start = 0
-  while start < items.size {
-    end = min(start + chunk_capacity, items.size)
-    chunks.push(Chunk { start, items: copy items[start..end] })
-    start = end
+pub fn ChunkedList.of(take items: List<Item>) -> ChunkedList<Item> {
+  var chunks = List<Chunk<Item>>()
+  for at, item in take items {
+    if edit chunks.last() is some(chunk) and chunk.items.size < chunk_capacity {
+      chunk.items.push(item)
+    } else {
+      chunks.push(Chunk { start: at, items: [item] })
+    }
   }
 
   ChunkedList { chunks }

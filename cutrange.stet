@@ -7,6 +7,9 @@ pub module
 
 must not panic
 
+part sets
+
+import ./chunked { ChunkedList }
 import ./cut { Cut }
 import ./order
 import ./pieces

@@ -48,6 +48,26 @@ pub fn runs(members: [Int]) -> List<List<Int>> {
   found
 }
 
+// Every set that has its ends at the places, as the list of its members.
+pub fn subsets() -> List<List<Int>> {
+  var found: List<List<Int>> = [[]]
+  for probe in probes { found.append(found.map(members => members + [probe])) }
+  found
+}
+
+// The sample whose members are this run.
+pub fn sample_of(run: [Int]) -> Sample {
+  Sample {
+    lower: end_at(run[0], run[0] - 1),
+    upper: end_at(run[run.size - 1], run[run.size - 1] + 1),
+  }
+}
+
+fn end_at(inside: Int, outside: Int) -> End<Int> {
+  if not probes.has(outside) { return :unbounded }
+  if places.has(inside) { :closed(inside) } else { :open(outside) }
+}
+
 // Whether a relation holds between two lists of members, neither of which is empty.
 pub fn are_related(relation: Relation, a: [Int], b: [Int]) -> Bool {
   (a_first, a_last) = (a[0], a[a.size - 1])

@@ -1,7 +1,7 @@
-// Compares ranges of any type, in any order, with the model.
+// Compares ranges and sets of any type, in any order, with the model.
 
-import ./cutrange { End, Order, RangeBy, Relation }
-import ./model { Sample, are_related, probes, runs, samples }
+import ./cutrange { End, Order, RangeBy, RangeSetBy, Relation }
+import ./model { Sample, are_related, probes, runs, sample_of, samples, subsets }
 
 // The values that stand for the model's probes, from least to greatest. Each group is of values
 // that are tied. What's expected comes from their places here, and never from asking the order.
@@ -155,4 +155,66 @@ pub fn Scale.compare_relations(self) {
   }
 
   expect seen.size == 13
+}
+
+// Sets are too many to compare at each of the dates' scales, so `compare_everything` leaves them
+// out.
+pub fn Scale.compare_sets(self) {
+  @compare_set_pieces()
+  @compare_making_sets()
+}
+
+// Each operand takes its own value from a group, so the ends of an answer show where they came
+// from.
+fn Scale.operand(self, sample: Sample, position: Int) -> RangeBy<T, O> {
+  role = Role.all[position % Role.all.size]
+  RangeBy<T, O>.new(@end(sample.lower, role), @end(sample.upper, role))
+}
+
+fn Scale.set(self, members: [Int], position: Int) -> RangeSetBy<T, O> {
+  RangeSetBy<T, O>.of(runs(members).map(run => @operand(sample_of(run), position)))
+}
+
+// There has to be a piece for each run of the members, with each end from the earliest operand that
+// has an end at the same cut.
+fn Scale.expect_pieces(self, set: RangeSetBy<T, O>, members: [Int], operands: [List<Int>]) {
+  expected = runs(members).map(run => {
+    sample = sample_of(run)
+    lower = @end(sample.lower, supplier(operands, run[0]))
+    upper = @end(sample.upper, supplier(operands, run[run.size - 1] + 1))
+    RangeBy<T, O>.new(lower, upper)
+  })
+
+  expect set.pieces() == expected
+}
+
+// The role of the earliest operand that has an end just below a probe.
+fn supplier(operands: [List<Int>], probe: Int) -> Role {
+  // An unbounded end may have no supplier, and holds no value.
+  position = operands.find_where(members => members.has(probe - 1) != members.has(probe)) else 0
+  Role.all[position % Role.all.size]
+}
+
+fn Scale.compare_set_pieces(self) {
+  sets = subsets().map(members => @set(members, 0))
+  for at, members in subsets() {
+    set = sets[at]
+    expect set.pieces().map(piece => @members_of(piece)) == runs(members)
+    expect set.piece_count() == runs(members).size and set.is_empty() == members.is_empty()
+    expect set.span()
+      == if members.is_empty() { RangeBy<T, O>.empty() } else { @operand(sample_of(members), 0) }
+    expect sets.count(other => other == set) == 1 and set == @set(members, 0)
+  }
+}
+
+fn Scale.compare_making_sets(self) {
+  for a in samples() {
+    for b in samples() { @compare_made_set([a, b]) }
+  }
+}
+
+pub fn Scale.compare_made_set(self, given: [Sample]) {
+  operands = given.map(sample => sample.members())
+  set = RangeSetBy<T, O>.of(List.filled_by(given.size, at => @operand(given[at], at)))
+  @expect_pieces(set, probes.filter(probe => operands.any(members => members.has(probe))), operands)
 }

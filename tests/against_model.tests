@@ -1,6 +1,7 @@
 // Compares every operation with the model, for orders and types other than small integers.
 
 import cutrange { Natural, Order }
+import ../model { samples }
 import ../scale { Scale }
 
 type Descending {}
@@ -10,7 +11,9 @@ Descending is Order<Int> {
 }
 
 test "an order that's the reverse of < agrees with the model" {
-  Scale<Int, Descending>.without_ties([9, 8, 7, 6, 5, 4, 3, 2, 1]).compare_everything()
+  scale = Scale<Int, Descending>.without_ties([9, 8, 7, 6, 5, 4, 3, 2, 1])
+  scale.compare_everything()
+  scale.compare_sets()
 }
 
 type Card = six | seven | eight | nine | ten | jack | queen | king | ace
@@ -22,7 +25,9 @@ AceLow is Order<Card> {
 
 test "an order on a type with no < agrees with the model" {
   cards: List<Card> = [:ace, :six, :seven, :eight, :nine, :ten, :jack, :queen, :king]
-  Scale<Card, AceLow>.without_ties(cards).compare_everything()
+  scale = Scale<Card, AceLow>.without_ties(cards)
+  scale.compare_everything()
+  scale.compare_sets()
 }
 
 type IgnoringCase {}
@@ -31,10 +36,20 @@ IgnoringCase is Order<Text> {
   fn is_before(a: Text, b: Text) -> Bool { a.lower_ascii() < b.lower_ascii() }
 }
 
-test "an order with ties agrees with the model" {
+fn names_with_ties() -> Scale<Text, IgnoringCase> {
   names: List<Text> = ["Ann", "Bob", "Cy", "Di", "Eve", "Flo", "Gus", "Hal", "Ivy"]
   groups = names.map(name => [name.lower_ascii(), name.upper_ascii(), name].list())
-  Scale<Text, IgnoringCase> { groups }.compare_everything()
+  Scale { groups }
+}
+
+test "an order with ties agrees with the model" {
+  names_with_ties().compare_everything()
+  names_with_ties().compare_sets()
+}
+
+test "a set of any ranges keeps the earliest of their tied ends" (picks: List<u8>) {
+  all = samples()
+  names_with_ties().compare_made_set(picks.map(pick => all[pick % all.size]))
 }
 
 test "keys with versions agree with the model, even where one key is a prefix of another" {
@@ -50,7 +65,9 @@ test "keys with versions agree with the model, even where one key is a prefix of
     ([0xff, 0], 0),
   ]
 
-  Scale<(List<u8>, u64), Natural>.without_ties(keys).compare_everything()
+  scale = Scale<(List<u8>, u64), Natural>.without_ties(keys)
+  scale.compare_everything()
+  scale.compare_sets()
 }
 
 test "floats agree with the model, with both zeros, an infinite end and a NaN" {
@@ -67,5 +84,7 @@ test "floats agree with the model, with both zeros, an infinite end and a NaN" {
     [0.0 / 0.0],
   ]
 
-  Scale<F64, Natural> { groups }.compare_everything()
+  scale = Scale<F64, Natural> { groups }
+  scale.compare_everything()
+  scale.compare_sets()
 }

@@ -1,0 +1,91 @@
+// Sets of ranges. They're a part of cutrange, since they work on a range's cuts.
+
+part of cutrange
+
+// A set of ranges whose values are ordered by `<`.
+pub type RangeSet<T: Ordered + Copy> = RangeSetBy<T, Natural>
+
+// A set of ranges whose values are ordered by O. It's made of pieces, which aren't empty, and
+// ascend with a gap between neighbours.
+pub type RangeSetBy<T: Copy, O: Order<T>> { stored: ChunkedList<RangeBy<T, O>> }
+
+// How the pieces are chunked depends on how the set came about, so the fields can't be compared.
+RangeSetBy<T: Equal + Copy, O: Order<T>> is Equal {
+  fn equals(self, other: Self) -> Bool {
+    if @piece_count() != other.piece_count() { return false }
+    for at in 0..@piece_count() {
+      if @stored.item(at) != other.stored.item(at) { return false }
+    }
+
+    true
+  }
+}
+
+// Prints as {[9, 12), [13, 17)} or {}.
+RangeSetBy<T: Shown + Copy, O: Order<T>> is Shown {
+  fn text(self) -> Text { "\{{@pieces().map(piece => "{piece}").join(", ")}}" }
+}
+
+pub fn RangeSetBy.empty() -> RangeSetBy<T, O> { set_of_pieces<T, O>([]) }
+
+// The values that are in any of the ranges, which may come in any order. Ranges that overlap or
+// meet become one piece. Of tied ends, the earliest range's is kept.
+pub fn RangeSetBy.of(take ranges: List<RangeBy<T, O>>) -> RangeSetBy<T, O> {
+  var given = List<Given<T, O>>()
+  for position, range in take ranges {
+    if not range.is_empty() { given.push(Given { range, position }) }
+  }
+
+  // The sort is stable, so the earliest of tied lower ends comes first.
+  given.sort_with((a, b) => a.range.lower.is_below(b.range.lower))
+  set_of_pieces(merge(given))
+}
+
+// A range, and where it came among those that a set is made from.
+type Given<T: Copy, O: Order<T>> { range: RangeBy<T, O>, position: Int }
+
+// Joins the ranges that overlap or meet. They have to be sorted by their lower cuts.
+fn merge<T: Copy, O: Order<T>>(take given: List<Given<T, O>>) -> List<RangeBy<T, O>> {
+  var pieces = List<RangeBy<T, O>>()
+  if given.is_empty() { return pieces }
+
+  // These are the ranges that supply the ends of the piece that's being built.
+  var lowest = 0, highest = 0
+  for at in 1..given.size {
+    if given[highest].range.upper.is_below(given[at].range.lower) {
+      pieces.push(between(given[lowest].range.lower, given[highest].range.upper))
+      lowest = at
+      highest = at
+    } else if given[at].takes_upper_end_from(given[highest]) {
+      highest = at
+    }
+  }
+
+  pieces.push(between(given[lowest].range.lower, given[highest].range.upper))
+  pieces
+}
+
+fn Given.takes_upper_end_from(self, other: Given<T, O>) -> Bool {
+  match @range.upper.side_of(other.range.upper) {
+    :below => false
+    :level => @position < other.position
+    :above => true
+  }
+}
+
+fn set_of_pieces<T: Copy, O: Order<T>>(take pieces: List<RangeBy<T, O>>) -> RangeSetBy<T, O> {
+  RangeSetBy { stored: ChunkedList.of(pieces) }
+}
+
+// A copy of the pieces, in ascending order.
+pub fn RangeSetBy.pieces(self) -> List<RangeBy<T, O>> { @stored.list() }
+
+pub fn RangeSetBy.piece_count(self) -> Int { @stored.size() }
+
+pub fn RangeSetBy.is_empty(self) -> Bool { @piece_count() == 0 }
+
+// The smallest range that encloses every piece. An empty set's is the empty range.
+pub fn RangeSetBy.span(self) -> RangeBy<T, O> {
+  if @is_empty() { return RangeBy<T, O>.empty() }
+  between(@stored.item(0).lower, @stored.item(@piece_count() - 1).upper)
+}

@@ -1,0 +1,76 @@
+// Examples of sets, as an importer uses them.
+
+import cutrange { Order, Range, RangeBy, RangeSet, RangeSetBy }
+
+type Ints = Range<Int>
+type IntSet = RangeSet<Int>
+
+fn bookings() -> List<Ints> {
+  [
+    Ints.closed_open(13, 14),
+    Ints.closed_open(9, 10),
+    Ints.closed_open(10, 12),
+    Ints.closed_open(11, 12),
+    Ints.closed_open(16, 18),
+    Ints.closed(5, 1),
+  ]
+}
+
+test "bookings that overlap or meet become one piece" {
+  booked = IntSet.of(bookings())
+  expect "{booked}" == `{[9, 12), [13, 14), [16, 18)}`
+  expect booked.piece_count() == 3 and booked.span() == Ints.closed_open(9, 18)
+}
+
+test "pieces go by the cuts alone" {
+  expect "{IntSet.of([Ints.closed(1, 2), Ints.closed(3, 4)])}" == `{[1, 2], [3, 4]}`
+  expect "{IntSet.of([Ints.open(1, 2)])}" == `{(1, 2)}`
+}
+
+test "no ranges make the empty set" {
+  nothing = IntSet.of([])
+  expect "{nothing}" == `{}` and nothing == IntSet.empty()
+  expect nothing.is_empty() and nothing.span() == Ints.empty()
+}
+
+type IgnoringCase {}
+
+IgnoringCase is Order<Text> {
+  fn is_before(a: Text, b: Text) -> Bool { a.lower_ascii() < b.lower_ascii() }
+}
+
+type Names = RangeBy<Text, IgnoringCase>
+type NameSet = RangeSetBy<Text, IgnoringCase>
+
+fn ann_to_eve() -> NameSet {
+  NameSet.of([Names.closed("BOB", "eve"), Names.closed("ann", "bob"), Names.closed("ANN", "EVE")])
+}
+
+test "of tied ends, a set keeps the earliest range's, and == tells them apart" {
+  expect "{ann_to_eve()}" == `{[ann, eve]}`
+  expect ann_to_eve() != NameSet.of([Names.closed("ANN", "EVE")])
+}
+
+type Descending {}
+
+Descending is Order<Int> {
+  fn is_before(a: Int, b: Int) -> Bool { a > b }
+}
+
+type Countdown = RangeBy<Int, Descending>
+
+fn countdowns() -> RangeSetBy<Int, Descending> {
+  RangeSetBy<Int, Descending>.of([
+    Countdown.closed(3, 1),
+    Countdown.closed(9, 7),
+    Countdown.open_closed(7, 5),
+  ])
+}
+
+expect "{countdowns()}" == `{[9, 5], [3, 1]}`
+
+test "a set can borrow its ends" {
+  line = "apple melon"
+  fruit = RangeSet<Str>.of([Range<Str>.closed_open(line[..5], line[6..])])
+  expect "{fruit}" == `{[apple, melon)}`
+}
