@@ -162,6 +162,7 @@ pub fn Scale.compare_relations(self) {
 pub fn Scale.compare_sets(self) {
   @compare_set_pieces()
   @compare_making_sets()
+  @compare_windows()
 }
 
 // Each operand takes its own value from a group, so the ends of an answer show where they came
@@ -217,4 +218,23 @@ pub fn Scale.compare_made_set(self, given: [Sample]) {
   operands = given.map(sample => sample.members())
   set = RangeSetBy<T, O>.of(List.filled_by(given.size, at => @operand(given[at], at)))
   @expect_pieces(set, probes.filter(probe => operands.any(members => members.has(probe))), operands)
+}
+
+fn Scale.compare_windows(self) {
+  for members in subsets() {
+    set = @set(members, 0)
+    for sample in samples() {
+      (window, inside) = (@operand(sample, 1), sample.members())
+      covered = inside.filter(probe => members.has(probe))
+      @expect_pieces(set.covered_part(window), covered, [members, inside])
+    }
+
+    // The window is the first operand of the free part.
+    second = @set(members, 1)
+    for sample in samples() {
+      (window, inside) = (@operand(sample, 0), sample.members())
+      free = inside.filter(probe => not members.has(probe))
+      @expect_pieces(second.free_part(window), free, [inside, members])
+    }
+  }
 }

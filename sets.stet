@@ -89,3 +89,35 @@ pub fn RangeSetBy.span(self) -> RangeBy<T, O> {
   if @is_empty() { return RangeBy<T, O>.empty() }
   between(@stored.item(0).lower, @stored.item(@piece_count() - 1).upper)
 }
+
+// The part of the window that the set covers. Of tied ends, the set's is kept.
+pub fn RangeSetBy.covered_part(self, window: RangeBy<T, O>) -> RangeSetBy<T, O> {
+  var pieces = List<RangeBy<T, O>>()
+  for at in @count_below(window.lower)..@count_starting_below(window.upper) {
+    pieces.push(@stored.item(at).intersection(window))
+  }
+
+  set_of_pieces(pieces)
+}
+
+// The part of the window that the set doesn't cover. Of tied ends, the window's is kept.
+pub fn RangeSetBy.free_part(self, window: RangeBy<T, O>) -> RangeSetBy<T, O> {
+  var gaps = List<RangeBy<T, O>>(), lower = window.lower
+  for at in @count_below(window.lower)..@count_starting_below(window.upper) {
+    piece = @stored.item(at)
+    if lower.is_below(piece.lower) { gaps.push(between(lower, piece.lower)) }
+    lower = piece.upper
+  }
+
+  if lower.is_below(window.upper) { gaps.push(between(lower, window.upper)) }
+  set_of_pieces(gaps)
+}
+
+// How many pieces are wholly below the cut. That includes one that ends at it.
+fn RangeSetBy.count_below(self, cut: Cut<T, O>) -> Int {
+  @stored.partition_point(piece => not cut.is_below(piece.upper))
+}
+
+fn RangeSetBy.count_starting_below(self, cut: Cut<T, O>) -> Int {
+  @stored.partition_point(piece => piece.lower.is_below(cut))
+}

@@ -22,6 +22,17 @@ test "bookings that overlap or meet become one piece" {
   expect booked.piece_count() == 3 and booked.span() == Ints.closed_open(9, 18)
 }
 
+test "a window has a free part and a covered part" {
+  (booked, day) = (IntSet.of(bookings()), Ints.closed_open(8, 17))
+  expect "{booked.free_part(day)}" == `{[8, 9), [12, 13), [14, 16)}`
+  expect "{booked.covered_part(day)}" == `{[9, 12), [13, 14), [16, 17)}`
+}
+
+test "both parts of an empty window are empty" {
+  set = each(IntSet.empty(), IntSet.of(bookings()), IntSet.of([Ints.all()]))
+  expect set.covered_part(Ints.empty()).is_empty() and set.free_part(Ints.empty()).is_empty()
+}
+
 test "pieces go by the cuts alone" {
   expect "{IntSet.of([Ints.closed(1, 2), Ints.closed(3, 4)])}" == `{[1, 2], [3, 4]}`
   expect "{IntSet.of([Ints.open(1, 2)])}" == `{(1, 2)}`
@@ -49,6 +60,11 @@ fn ann_to_eve() -> NameSet {
 test "of tied ends, a set keeps the earliest range's, and == tells them apart" {
   expect "{ann_to_eve()}" == `{[ann, eve]}`
   expect ann_to_eve() != NameSet.of([Names.closed("ANN", "EVE")])
+}
+
+test "the covered part keeps the set's tied ends, and the free part keeps the window's" {
+  expect "{ann_to_eve().covered_part(Names.closed_open("ANN", "dan"))}" == `{[ann, dan)}`
+  expect "{ann_to_eve().free_part(Names.open("EVE", "flo"))}" == `{(EVE, flo)}`
 }
 
 type Descending {}
