@@ -7,7 +7,7 @@ pub module
 
 must not panic
 
-part sets
+part sets, sweeps
 
 import ./chunked { ChunkedList }
 import ./cut { Cut }

@@ -163,6 +163,7 @@ pub fn Scale.compare_sets(self) {
   @compare_set_pieces()
   @compare_making_sets()
   @compare_windows()
+  @compare_complements()
 }
 
 // Each operand takes its own value from a group, so the ends of an answer show where they came
@@ -235,6 +236,28 @@ fn Scale.compare_windows(self) {
       (window, inside) = (@operand(sample, 0), sample.members())
       free = inside.filter(probe => not members.has(probe))
       @expect_pieces(second.free_part(window), free, [inside, members])
+    }
+  }
+}
+
+fn Scale.compare_complements(self) {
+  for members in subsets() {
+    others = probes.filter(probe => not members.has(probe))
+    @expect_pieces(@set(members, 0).complement(), others, [members])
+  }
+}
+
+// There are 262,144 pairs of sets, so `compare_sets` leaves this out.
+pub fn Scale.compare_combining_sets(self) {
+  all = subsets()
+  seconds = all.map(members => @set(members, 1))
+  for a in all {
+    first = @set(a, 0)
+    for at, b in all {
+      either = probes.filter(probe => a.has(probe) or b.has(probe))
+      @expect_pieces(first.union(seconds[at]), either, [a, b])
+      @expect_pieces(first.intersection(seconds[at]), a.filter(probe => b.has(probe)), [a, b])
+      @expect_pieces(first.difference(seconds[at]), a.filter(probe => not b.has(probe)), [a, b])
     }
   }
 }

@@ -31,46 +31,7 @@ pub fn RangeSetBy.empty() -> RangeSetBy<T, O> { set_of_pieces<T, O>([]) }
 // The values that are in any of the ranges, which may come in any order. Ranges that overlap or
 // meet become one piece. Of tied ends, the earliest range's is kept.
 pub fn RangeSetBy.of(take ranges: List<RangeBy<T, O>>) -> RangeSetBy<T, O> {
-  var given = List<Given<T, O>>()
-  for position, range in take ranges {
-    if not range.is_empty() { given.push(Given { range, position }) }
-  }
-
-  // The sort is stable, so the earliest of tied lower ends comes first.
-  given.sort_with((a, b) => a.range.lower.is_below(b.range.lower))
-  set_of_pieces(merge(given))
-}
-
-// A range, and where it came among those that a set is made from.
-type Given<T: Copy, O: Order<T>> { range: RangeBy<T, O>, position: Int }
-
-// Joins the ranges that overlap or meet. They have to be sorted by their lower cuts.
-fn merge<T: Copy, O: Order<T>>(take given: List<Given<T, O>>) -> List<RangeBy<T, O>> {
-  var pieces = List<RangeBy<T, O>>()
-  if given.is_empty() { return pieces }
-
-  // These are the ranges that supply the ends of the piece that's being built.
-  var lowest = 0, highest = 0
-  for at in 1..given.size {
-    if given[highest].range.upper.is_below(given[at].range.lower) {
-      pieces.push(between(given[lowest].range.lower, given[highest].range.upper))
-      lowest = at
-      highest = at
-    } else if given[at].takes_upper_end_from(given[highest]) {
-      highest = at
-    }
-  }
-
-  pieces.push(between(given[lowest].range.lower, given[highest].range.upper))
-  pieces
-}
-
-fn Given.takes_upper_end_from(self, other: Given<T, O>) -> Bool {
-  match @range.upper.side_of(other.range.upper) {
-    :below => false
-    :level => @position < other.position
-    :above => true
-  }
+  set_of_pieces(merge(ranges))
 }
 
 fn set_of_pieces<T: Copy, O: Order<T>>(take pieces: List<RangeBy<T, O>>) -> RangeSetBy<T, O> {
@@ -102,15 +63,34 @@ pub fn RangeSetBy.covered_part(self, window: RangeBy<T, O>) -> RangeSetBy<T, O> 
 
 // The part of the window that the set doesn't cover. Of tied ends, the window's is kept.
 pub fn RangeSetBy.free_part(self, window: RangeBy<T, O>) -> RangeSetBy<T, O> {
-  var gaps = List<RangeBy<T, O>>(), lower = window.lower
+  set_of_pieces(gaps(@pieces_intersecting(window), window))
+}
+
+// The values that aren't in the set.
+pub fn RangeSetBy.complement(self) -> RangeSetBy<T, O> { set_of_pieces(invert(@pieces())) }
+
+// The values that are in either set. Of tied ends, this and the next two keep the first set's.
+pub fn RangeSetBy.union(self, other: RangeSetBy<T, O>) -> RangeSetBy<T, O> {
+  set_of_pieces(unite(@pieces(), other.pieces()))
+}
+
+// The values that are in both sets.
+pub fn RangeSetBy.intersection(self, other: RangeSetBy<T, O>) -> RangeSetBy<T, O> {
+  set_of_pieces(invert(unite(invert(@pieces()), invert(other.pieces()))))
+}
+
+// The values that are in this set and not in the other.
+pub fn RangeSetBy.difference(self, other: RangeSetBy<T, O>) -> RangeSetBy<T, O> {
+  set_of_pieces(invert(unite(invert(@pieces()), other.pieces())))
+}
+
+fn RangeSetBy.pieces_intersecting(self, window: RangeBy<T, O>) -> List<RangeBy<T, O>> {
+  var pieces = List<RangeBy<T, O>>()
   for at in @count_below(window.lower)..@count_starting_below(window.upper) {
-    piece = @stored.item(at)
-    if lower.is_below(piece.lower) { gaps.push(between(lower, piece.lower)) }
-    lower = piece.upper
+    pieces.push(@stored.item(at))
   }
 
-  if lower.is_below(window.upper) { gaps.push(between(lower, window.upper)) }
-  set_of_pieces(gaps)
+  pieces
 }
 
 // How many pieces are wholly below the cut. That includes one that ends at it.

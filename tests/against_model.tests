@@ -47,6 +47,11 @@ test "an order with ties agrees with the model" {
   names_with_ties().compare_sets()
 }
 
+test "every two sets combine as in the model, and keep the first one's tied ends" {
+  set_time_limit(120s)
+  names_with_ties().compare_combining_sets()
+}
+
 test "a set of any ranges keeps the earliest of their tied ends" (picks: List<u8>) {
   all = samples()
   names_with_ties().compare_made_set(picks.map(pick => all[pick % all.size]))

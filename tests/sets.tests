@@ -38,6 +38,22 @@ test "pieces go by the cuts alone" {
   expect "{IntSet.of([Ints.open(1, 2)])}" == `{(1, 2)}`
 }
 
+test "a complement has the gaps, even those that hold no integer" {
+  expect "{IntSet.of([Ints.closed(1, 2), Ints.closed(3, 4)]).complement()}"
+    == `{(-inf, 1), (2, 3), (4, +inf)}`
+  expect "{IntSet.empty().complement()}" == `{(-inf, +inf)}`
+  expect IntSet.empty().complement().complement() == IntSet.empty()
+}
+
+test "two sets have a union, an intersection and a difference each way" {
+  a = IntSet.of([Ints.closed_open(1, 5), Ints.closed(8, 12)])
+  b = IntSet.of([Ints.closed(3, 8), Ints.greater_than(12)])
+  expect "{a.union(b)}" == `{[1, +inf)}`
+  expect "{a.intersection(b)}" == `{[3, 5), [8, 8]}`
+  expect "{a.difference(b)}" == `{[1, 3), (8, 12]}`
+  expect "{b.difference(a)}" == `{[5, 8), (12, +inf)}`
+}
+
 test "no ranges make the empty set" {
   nothing = IntSet.of([])
   expect "{nothing}" == `{}` and nothing == IntSet.empty()
@@ -65,6 +81,11 @@ test "of tied ends, a set keeps the earliest range's, and == tells them apart" {
 test "the covered part keeps the set's tied ends, and the free part keeps the window's" {
   expect "{ann_to_eve().covered_part(Names.closed_open("ANN", "dan"))}" == `{[ann, dan)}`
   expect "{ann_to_eve().free_part(Names.open("EVE", "flo"))}" == `{(EVE, flo)}`
+}
+
+test "a difference keeps the first set's tied ends" {
+  taken = NameSet.of([Names.less_than("ANN"), Names.open("bob", "dan")])
+  expect "{ann_to_eve().difference(taken)}" == `{[ann, bob], [dan, eve]}`
 }
 
 type Descending {}
