@@ -1,6 +1,6 @@
 // Compares ranges and sets of any type, in any order, with the model.
 
-import ./cutrange { End, Order, RangeBy, RangeSetBy, Relation }
+import ./cutrange { End, Order, RangeBy, RangeSetBy, Relation, SeekError }
 import ./model { Sample, are_related, probes, runs, sample_of, samples, subsets }
 
 // The values that stand for the model's probes, from least to greatest. Each group is of values
@@ -162,6 +162,8 @@ pub fn Scale.compare_relations(self) {
 pub fn Scale.compare_sets(self) {
   @compare_set_pieces()
   @compare_making_sets()
+  @compare_questions()
+  @compare_seeks()
   @compare_windows()
   @compare_complements()
 }
@@ -219,6 +221,53 @@ pub fn Scale.compare_made_set(self, given: [Sample]) {
   operands = given.map(sample => sample.members())
   set = RangeSetBy<T, O>.of(List.filled_by(given.size, at => @operand(given[at], at)))
   @expect_pieces(set, probes.filter(probe => operands.any(members => members.has(probe))), operands)
+}
+
+fn Scale.compare_questions(self) {
+  for members in subsets() {
+    set = @set(members, 0)
+    for probe in probes {
+      value = @value(probe, :other)
+      pieces = runs(members).filter(run => run.has(probe)).map(run => @operand(sample_of(run), 0))
+      expect set.contains(value) == members.has(probe)
+      expect set.piece_containing(value) == pieces.first()
+    }
+
+    for sample in samples() {
+      expect set.intersects(@second(sample)) == sample.members().any(probe => members.has(probe))
+      expect set.encloses(@second(sample)) == sample.members().all(probe => members.has(probe))
+    }
+  }
+}
+
+fn Scale.compare_seeks(self) {
+  for members in subsets() {
+    set = @set(members, 0)
+    for probe in probes {
+      value = @value(probe, :other)
+      @expect_landing(
+        probe,
+        members.first_where(member => member >= probe),
+        () => set.seek_forward(value),
+      )
+      @expect_landing(
+        probe,
+        members.last_where(member => member <= probe),
+        () => set.seek_backward(value),
+      )
+    }
+  }
+}
+
+// `nearest` is the first member that a seek from the probe comes to. An odd one is the gap beside
+// an open end.
+fn Scale.expect_landing(self, probe: Int, nearest: Int?, seek: fn() -> T fails SeekError) {
+  match nearest {
+    none => expect seek() fails :no_piece
+    some(member) if member == probe => expect is_same(seek(), @value(probe, :other))
+    some(member) if member % 2 == 0 => expect seek() == @value(member, Role.all[0])
+    some(_) => expect seek() fails :open_end
+  }
 }
 
 fn Scale.compare_windows(self) {

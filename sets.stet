@@ -9,6 +9,18 @@ pub type RangeSet<T: Ordered + Copy> = RangeSetBy<T, Natural>
 // ascend with a gap between neighbours.
 pub type RangeSetBy<T: Copy, O: Order<T>> { stored: ChunkedList<RangeBy<T, O>> }
 
+// Why a seek has no value to land on.
+pub type SeekError = no_piece | open_end
+
+SeekError is Shown {
+  fn text(self) -> LogLine {
+    match self {
+      :no_piece => "no piece of the set lies that way"
+      :open_end => "seeking would land on a piece's open end"
+    }
+  }
+}
+
 // How the pieces are chunked depends on how the set came about, so the fields can't be compared.
 RangeSetBy<T: Equal + Copy, O: Order<T>> is Equal {
   fn equals(self, other: Self) -> Bool {
@@ -49,6 +61,44 @@ pub fn RangeSetBy.is_empty(self) -> Bool { @piece_count() == 0 }
 pub fn RangeSetBy.span(self) -> RangeBy<T, O> {
   if @is_empty() { return RangeBy<T, O>.empty() }
   between(@stored.item(0).lower, @stored.item(@piece_count() - 1).upper)
+}
+
+pub fn RangeSetBy.contains(self, value: T) -> Bool {
+  at = @count_below_value(value)
+  at < @piece_count() and @stored.item(at).contains(value)
+}
+
+pub fn RangeSetBy.piece_containing(self, value: T) -> RangeBy<T, O>? {
+  at = @count_below_value(value)
+  if at < @piece_count() and @stored.item(at).contains(value) { @stored.item(at) } else { none }
+}
+
+// Whether any piece intersects the range.
+pub fn RangeSetBy.intersects(self, range: RangeBy<T, O>) -> Bool {
+  at = @count_below(range.lower)
+  at < @piece_count() and @stored.item(at).intersects(range)
+}
+
+// Whether no part of the range is outside the set. Every set encloses the empty range.
+pub fn RangeSetBy.encloses(self, range: RangeBy<T, O>) -> Bool {
+  if range.is_empty() { return true }
+  at = @count_below(range.lower)
+  at < @piece_count() and @stored.item(at).encloses(range)
+}
+
+// Returns the value itself if it's in the set, and otherwise the value at the next piece's lower
+// end. It fails if that end is open, and doesn't go on to a later piece.
+pub fn RangeSetBy.seek_forward(self, value: T) -> T fails SeekError {
+  at = @count_below_value(value)
+  if at == @piece_count() { fail :no_piece }
+  @stored.item(at).clamp(value) catch _ { fail :open_end }
+}
+
+// The mirror of `seek_forward`, which lands on the previous piece's upper end.
+pub fn RangeSetBy.seek_backward(self, value: T) -> T fails SeekError {
+  started = @stored.partition_point(piece => not piece.lower.is_above_value(value))
+  if started == 0 { fail :no_piece }
+  @stored.item(started - 1).clamp(value) catch _ { fail :open_end }
 }
 
 // The part of the window that the set covers. Of tied ends, the set's is kept.
@@ -96,6 +146,10 @@ fn RangeSetBy.pieces_intersecting(self, window: RangeBy<T, O>) -> List<RangeBy<T
 // How many pieces are wholly below the cut. That includes one that ends at it.
 fn RangeSetBy.count_below(self, cut: Cut<T, O>) -> Int {
   @stored.partition_point(piece => not cut.is_below(piece.upper))
+}
+
+fn RangeSetBy.count_below_value(self, value: T) -> Int {
+  @stored.partition_point(piece => not piece.upper.is_above_value(value))
 }
 
 fn RangeSetBy.count_starting_below(self, cut: Cut<T, O>) -> Int {

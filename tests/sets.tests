@@ -1,6 +1,6 @@
 // Examples of sets, as an importer uses them.
 
-import cutrange { Order, Range, RangeBy, RangeSet, RangeSetBy }
+import cutrange { Order, Range, RangeBy, RangeSet, RangeSetBy, SeekError }
 
 type Ints = Range<Int>
 type IntSet = RangeSet<Int>
@@ -22,6 +22,29 @@ test "bookings that overlap or meet become one piece" {
   expect booked.piece_count() == 3 and booked.span() == Ints.closed_open(9, 18)
 }
 
+test "a set says which piece holds a value, and whether it intersects or encloses a range" {
+  booked = IntSet.of(bookings())
+  expect booked.contains(10) and booked.piece_containing(10) == Ints.closed_open(9, 12)
+  expect not booked.contains(12) and booked.piece_containing(12) is none
+  expect booked.encloses(Ints.closed_open(9, 12))
+  expect booked.intersects(Ints.closed_open(11, 14))
+    and not booked.encloses(Ints.closed_open(11, 14))
+  expect not booked.intersects(Ints.closed_open(12, 13))
+}
+
+test "a seek lands on the value or the nearest closed end, and says why if it can't" {
+  set = IntSet.of([Ints.closed_open(1, 3), Ints.open_closed(5, 7)])
+  expect set.seek_forward(0) == 1 and set.seek_forward(2) == 2
+  expect set.seek_forward(3) fails :open_end
+  expect set.seek_forward(8) fails :no_piece
+  expect set.seek_backward(9) == 7 and set.seek_backward(6) == 6
+  expect set.seek_backward(5) fails :open_end
+  expect set.seek_backward(0) fails :no_piece
+}
+
+expect "{SeekError.no_piece}" == "no piece of the set lies that way"
+expect "{SeekError.open_end}" == "seeking would land on a piece's open end"
+
 test "a window has a free part and a covered part" {
   (booked, day) = (IntSet.of(bookings()), Ints.closed_open(8, 17))
   expect "{booked.free_part(day)}" == `{[8, 9), [12, 13), [14, 16)}`
@@ -35,6 +58,7 @@ test "both parts of an empty window are empty" {
 
 test "pieces go by the cuts alone" {
   expect "{IntSet.of([Ints.closed(1, 2), Ints.closed(3, 4)])}" == `{[1, 2], [3, 4]}`
+  expect not IntSet.of([Ints.closed(1, 2), Ints.closed(3, 4)]).encloses(Ints.closed(1, 4))
   expect "{IntSet.of([Ints.open(1, 2)])}" == `{(1, 2)}`
 }
 
@@ -58,6 +82,9 @@ test "no ranges make the empty set" {
   nothing = IntSet.of([])
   expect "{nothing}" == `{}` and nothing == IntSet.empty()
   expect nothing.is_empty() and nothing.span() == Ints.empty()
+  expect nothing.encloses(Ints.empty())
+  expect nothing.seek_forward(0) fails :no_piece
+  expect nothing.seek_backward(0) fails :no_piece
 }
 
 type IgnoringCase {}
@@ -105,6 +132,7 @@ fn countdowns() -> RangeSetBy<Int, Descending> {
 }
 
 expect "{countdowns()}" == `{[9, 5], [3, 1]}`
+expect countdowns().seek_forward(4) == 3
 
 test "a set can borrow its ends" {
   line = "apple melon"
