@@ -50,7 +50,15 @@ pub fn ChunkedList.partition_point(self, passes: pure fn(Item) -> Bool) -> Int {
   chunk.start + chunk.items.partition_point(passes)
 }
 
-pub fn ChunkedList.insert(edit self, at: Int, take item: Item) {
+// Replaces the items from `from` up to but not including `to`. It's meant for a few new items.
+pub fn ChunkedList.replace(edit self, from: Int, to: Int, take items: List<Item>) {
+  proved require 0 <= from <= to <= @size()
+
+  @remove_range(from, to)
+  for offset, item in take items { @insert(from + offset, item) }
+}
+
+fn ChunkedList.insert(edit self, at: Int, take item: Item) {
   proved require 0 <= at <= @size()
 
   if @chunks.is_empty() {
@@ -68,7 +76,7 @@ pub fn ChunkedList.insert(edit self, at: Int, take item: Item) {
   }
 }
 
-pub fn ChunkedList.remove_range(edit self, from: Int, to: Int) {
+fn ChunkedList.remove_range(edit self, from: Int, to: Int) {
   proved require 0 <= from <= to <= @size()
 
   var end = to

@@ -20,18 +20,19 @@ test "a chunked list gives back its items, and finds each by a search" {
   }
 }
 
-test "any run can be removed, and an item put in its place" {
+test "any run can be removed, and items put in its place" {
   (from, to) = (each(edges), each(edges))
   if from > to { return }
 
   var plain = numbers(3 * chunk_capacity)
   var chunked = ChunkedList<Int>.of(plain)
   plain.remove_range(from, to)
-  chunked.remove_range(from, to)
+  chunked.replace(from, to, [])
   expect_same(chunked, plain)
 
   plain.insert(from, -1)
-  chunked.insert(from, -1)
+  plain.insert(from + 1, -2)
+  chunked.replace(from, from, [-1, -2])
   expect_same(chunked, plain)
 }
 

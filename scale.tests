@@ -165,6 +165,7 @@ pub fn Scale.compare_sets(self) {
   @compare_questions()
   @compare_seeks()
   @compare_windows()
+  @compare_changes()
   @compare_complements()
 }
 
@@ -286,6 +287,23 @@ fn Scale.compare_windows(self) {
       free = inside.filter(probe => not members.has(probe))
       @expect_pieces(second.free_part(window), free, [inside, members])
     }
+  }
+}
+
+fn Scale.compare_changes(self) {
+  for members in subsets() {
+    set = @set(members, 0)
+    for sample in samples() {
+      (range, inside) = (@operand(sample, 1), sample.members())
+      var more = copy set, less = copy set
+      more.add(range)
+      less.remove(range)
+      either = probes.filter(probe => members.has(probe) or inside.has(probe))
+      @expect_pieces(more, either, [members, inside])
+      @expect_pieces(less, members.filter(probe => not inside.has(probe)), [members, inside])
+    }
+
+    @expect_pieces(set, members, [members])
   }
 }
 

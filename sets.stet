@@ -116,6 +116,38 @@ pub fn RangeSetBy.free_part(self, window: RangeBy<T, O>) -> RangeSetBy<T, O> {
   set_of_pieces(gaps(@pieces_intersecting(window), window))
 }
 
+// Changes this set, and none of its copies. Of tied ends, this and `remove` keep the set's.
+pub fn RangeSetBy.add(edit self, take range: RangeBy<T, O>) {
+  if range.is_empty() { return }
+
+  // These are the pieces that overlap or meet the range.
+  from = @stored.partition_point(piece => piece.upper.is_below(range.lower))
+  to = @stored.partition_point(piece => not range.upper.is_below(piece.lower))
+
+  // The searches only cross if the order isn't total.
+  if to < from { return }
+
+  var lower = range.lower, upper = range.upper
+  if from < to {
+    if not lower.is_below(@stored.item(from).lower) { lower = @stored.item(from).lower }
+    if not @stored.item(to - 1).upper.is_below(upper) { upper = @stored.item(to - 1).upper }
+  }
+
+  @stored.replace(from, to, [between(lower, upper)])
+}
+
+pub fn RangeSetBy.remove(edit self, take range: RangeBy<T, O>) {
+  (from, to) = (@count_below(range.lower), @count_starting_below(range.upper))
+  if to <= from { return }
+
+  var left = List<RangeBy<T, O>>()
+  below = between(@stored.item(from).lower, range.lower)
+  above = between(range.upper, @stored.item(to - 1).upper)
+  if not below.is_empty() { left.push(below) }
+  if not above.is_empty() { left.push(above) }
+  @stored.replace(from, to, left)
+}
+
 // The values that aren't in the set.
 pub fn RangeSetBy.complement(self) -> RangeSetBy<T, O> { set_of_pieces(invert(@pieces())) }
 

@@ -22,6 +22,22 @@ test "bookings that overlap or meet become one piece" {
   expect booked.piece_count() == 3 and booked.span() == Ints.closed_open(9, 18)
 }
 
+test "adding them one at a time gives an equal set" {
+  var booked = IntSet.empty()
+  for booking in bookings() { booked.add(booking) }
+  expect booked == IntSet.of(bookings())
+}
+
+test "adding and removing leave a copy as it was" {
+  var set = IntSet.of([Ints.closed(1, 2), Ints.closed(3, 4)])
+  kept = set
+  set.add(Ints.open(2, 3))
+  expect "{set}" == `{[1, 4]}`
+  set.remove(Ints.point(3))
+  expect "{set}" == `{[1, 3), (3, 4]}`
+  expect "{kept}" == `{[1, 2], [3, 4]}`
+}
+
 test "a set says which piece holds a value, and whether it intersects or encloses a range" {
   booked = IntSet.of(bookings())
   expect booked.contains(10) and booked.piece_containing(10) == Ints.closed_open(9, 12)
@@ -105,6 +121,12 @@ test "of tied ends, a set keeps the earliest range's, and == tells them apart" {
   expect ann_to_eve() != NameSet.of([Names.closed("ANN", "EVE")])
 }
 
+test "adding keeps the set's tied ends" {
+  var names = ann_to_eve()
+  names.add(Names.closed("ANN", "EVE"))
+  expect "{names}" == `{[ann, eve]}`
+}
+
 test "the covered part keeps the set's tied ends, and the free part keeps the window's" {
   expect "{ann_to_eve().covered_part(Names.closed_open("ANN", "dan"))}" == `{[ann, dan)}`
   expect "{ann_to_eve().free_part(Names.open("EVE", "flo"))}" == `{(EVE, flo)}`
@@ -136,6 +158,11 @@ expect countdowns().seek_forward(4) == 3
 
 test "a set can borrow its ends" {
   line = "apple melon"
-  fruit = RangeSet<Str>.of([Range<Str>.closed_open(line[..5], line[6..])])
+  var fruit = RangeSet<Str>.of([Range<Str>.closed_open(line[..5], line[6..])])
   expect "{fruit}" == `{[apple, melon)}`
+  fruit.add(Range<Str>.point("plum"))
+  fruit.remove(Range<Str>.less_than(line[6..8]))
+  fruit = fruit.union(fruit.complement().covered_part(Range<Str>.point("fig")))
+  expect "{fruit}" == `{[fig, fig], [me, melon), [plum, plum]}`
+  expect fruit.seek_forward("kiwi") == "me"
 }
