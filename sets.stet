@@ -7,7 +7,13 @@ pub type RangeSet<T: Ordered + Copy> = RangeSetBy<T, Natural>
 
 // A set of ranges whose values are ordered by O. It's made of pieces, which aren't empty, and
 // ascend with a gap between neighbours.
-pub type RangeSetBy<T: Copy, O: Order<T>> { stored: ChunkedList<RangeBy<T, O>> }
+pub type RangeSetBy<T: Copy, O: Order<T>> { stored: ChunkedList<Stretch<T, O>> }
+
+// The cuts of a range that isn't empty. Sets keep these in place of ranges, since Stet can't prove
+// ChunkedList's claims for an item type whose own claim asks an Order, as RangeBy's does.
+type Stretch<T: Copy, O: Order<T>> { lower: Cut<T, O>, upper: Cut<T, O> }
+
+fn Stretch.range(take self) -> RangeBy<T, O> { between(@lower, @upper) }
 
 // Why a seek has no value to land on.
 pub type SeekError = no_piece | open_end
@@ -43,15 +49,26 @@ pub fn RangeSetBy.empty() -> RangeSetBy<T, O> { set_of_pieces<T, O>([]) }
 // The values that are in any of the ranges, which may come in any order. Ranges that overlap or
 // meet become one piece. Of tied ends, the earliest range's is kept.
 pub fn RangeSetBy.of(take ranges: List<RangeBy<T, O>>) -> RangeSetBy<T, O> {
-  set_of_pieces(merge(ranges))
+  var given = List<Stretch<T, O>>()
+  for range in take ranges {
+    if range.is_empty() { continue }
+    RangeBy { lower, upper } = take range
+    given.push(Stretch { lower, upper })
+  }
+
+  set_of_pieces(merge(given))
 }
 
-fn set_of_pieces<T: Copy, O: Order<T>>(take pieces: List<RangeBy<T, O>>) -> RangeSetBy<T, O> {
+fn set_of_pieces<T: Copy, O: Order<T>>(take pieces: List<Stretch<T, O>>) -> RangeSetBy<T, O> {
   RangeSetBy { stored: ChunkedList.of(pieces) }
 }
 
 // A copy of the pieces, in ascending order.
-pub fn RangeSetBy.pieces(self) -> List<RangeBy<T, O>> { @stored.list() }
+pub fn RangeSetBy.pieces(self) -> List<RangeBy<T, O>> {
+  var ranges = List<RangeBy<T, O>>()
+  for piece in take @stored.list() { ranges.push(piece.range()) }
+  ranges
+}
 
 pub fn RangeSetBy.piece_count(self) -> Int { @stored.size() }
 
@@ -65,25 +82,28 @@ pub fn RangeSetBy.span(self) -> RangeBy<T, O> {
 
 pub fn RangeSetBy.contains(self, value: T) -> Bool {
   at = @count_below_value(value)
-  at < @piece_count() and @stored.item(at).contains(value)
+  at < @piece_count() and not @stored.item(at).lower.is_above_value(value)
 }
 
 pub fn RangeSetBy.piece_containing(self, value: T) -> RangeBy<T, O>? {
   at = @count_below_value(value)
-  if at < @piece_count() and @stored.item(at).contains(value) { @stored.item(at) } else { none }
+  if at == @piece_count() or @stored.item(at).lower.is_above_value(value) { return none }
+  @stored.item(at).range()
 }
 
 // Whether any piece intersects the range.
 pub fn RangeSetBy.intersects(self, range: RangeBy<T, O>) -> Bool {
   at = @count_below(range.lower)
-  at < @piece_count() and @stored.item(at).intersects(range)
+  at < @piece_count() and @stored.item(at).lower.is_below(range.upper)
 }
 
 // Whether no part of the range is outside the set. Every set encloses the empty range.
 pub fn RangeSetBy.encloses(self, range: RangeBy<T, O>) -> Bool {
   if range.is_empty() { return true }
   at = @count_below(range.lower)
-  at < @piece_count() and @stored.item(at).encloses(range)
+  if at == @piece_count() { return false }
+  piece = @stored.item(at)
+  not range.lower.is_below(piece.lower) and not piece.upper.is_below(range.upper)
 }
 
 // Returns the value itself if it's in the set, and otherwise the value at the next piece's lower
@@ -91,21 +111,31 @@ pub fn RangeSetBy.encloses(self, range: RangeBy<T, O>) -> Bool {
 pub fn RangeSetBy.seek_forward(self, value: T) -> T fails SeekError {
   at = @count_below_value(value)
   if at == @piece_count() { fail :no_piece }
-  @stored.item(at).clamp(value) catch _ { fail :open_end }
+  lower = @stored.item(at).lower
+  if not lower.is_above_value(value) { return value }
+  :before(low) = lower else fail :open_end
+  low
 }
 
 // The mirror of `seek_forward`, which lands on the previous piece's upper end.
 pub fn RangeSetBy.seek_backward(self, value: T) -> T fails SeekError {
   started = @stored.partition_point(piece => not piece.lower.is_above_value(value))
   if started == 0 { fail :no_piece }
-  @stored.item(started - 1).clamp(value) catch _ { fail :open_end }
+  upper = @stored.item(started - 1).upper
+  if upper.is_above_value(value) { return value }
+  :after(high) = upper else fail :open_end
+  high
 }
 
 // The part of the window that the set covers. Of tied ends, the set's is kept.
 pub fn RangeSetBy.covered_part(self, window: RangeBy<T, O>) -> RangeSetBy<T, O> {
-  var pieces = List<RangeBy<T, O>>()
+  var pieces = List<Stretch<T, O>>()
   for at in @count_below(window.lower)..@count_starting_below(window.upper) {
-    pieces.push(@stored.item(at).intersection(window))
+    piece = @stored.item(at)
+    pieces.push(Stretch {
+      lower: piece.lower.max(window.lower),
+      upper: piece.upper.min(window.upper),
+    })
   }
 
   set_of_pieces(pieces)
@@ -133,41 +163,40 @@ pub fn RangeSetBy.add(edit self, take range: RangeBy<T, O>) {
     if not @stored.item(to - 1).upper.is_below(upper) { upper = @stored.item(to - 1).upper }
   }
 
-  @stored.replace(from, to, [between(lower, upper)])
+  @stored.replace(from, to, [Stretch { lower, upper }])
 }
 
 pub fn RangeSetBy.remove(edit self, take range: RangeBy<T, O>) {
   (from, to) = (@count_below(range.lower), @count_starting_below(range.upper))
   if to <= from { return }
 
-  var left = List<RangeBy<T, O>>()
-  below = between(@stored.item(from).lower, range.lower)
-  above = between(range.upper, @stored.item(to - 1).upper)
-  if not below.is_empty() { left.push(below) }
-  if not above.is_empty() { left.push(above) }
+  var left = List<Stretch<T, O>>()
+  (lower, upper) = (@stored.item(from).lower, @stored.item(to - 1).upper)
+  if lower.is_below(range.lower) { left.push(Stretch { lower, upper: range.lower }) }
+  if range.upper.is_below(upper) { left.push(Stretch { lower: range.upper, upper }) }
   @stored.replace(from, to, left)
 }
 
 // The values that aren't in the set.
-pub fn RangeSetBy.complement(self) -> RangeSetBy<T, O> { set_of_pieces(invert(@pieces())) }
+pub fn RangeSetBy.complement(self) -> RangeSetBy<T, O> { set_of_pieces(invert(@stored.list())) }
 
 // The values that are in either set. Of tied ends, this and the next two keep the first set's.
 pub fn RangeSetBy.union(self, other: RangeSetBy<T, O>) -> RangeSetBy<T, O> {
-  set_of_pieces(unite(@pieces(), other.pieces()))
+  set_of_pieces(unite(@stored.list(), other.stored.list()))
 }
 
 // The values that are in both sets.
 pub fn RangeSetBy.intersection(self, other: RangeSetBy<T, O>) -> RangeSetBy<T, O> {
-  set_of_pieces(invert(unite(invert(@pieces()), invert(other.pieces()))))
+  set_of_pieces(invert(unite(invert(@stored.list()), invert(other.stored.list()))))
 }
 
 // The values that are in this set and not in the other.
 pub fn RangeSetBy.difference(self, other: RangeSetBy<T, O>) -> RangeSetBy<T, O> {
-  set_of_pieces(invert(unite(invert(@pieces()), other.pieces())))
+  set_of_pieces(invert(unite(invert(@stored.list()), other.stored.list())))
 }
 
-fn RangeSetBy.pieces_intersecting(self, window: RangeBy<T, O>) -> List<RangeBy<T, O>> {
-  var pieces = List<RangeBy<T, O>>()
+fn RangeSetBy.pieces_intersecting(self, window: RangeBy<T, O>) -> List<Stretch<T, O>> {
+  var pieces = List<Stretch<T, O>>()
   for at in @count_below(window.lower)..@count_starting_below(window.upper) {
     pieces.push(@stored.item(at))
   }
