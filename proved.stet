@@ -2,7 +2,7 @@
 // import it.
 
 import time { Date }
-import ./cutrange { End, Natural, Order, Range, RangeBy, is_total }
+import ./cutrange { End, Natural, Order, Range, RangeBy, RangeSetBy, is_total }
 
 // A generic function is usually proved just for the types that it's called with. But this one is
 // public and has no claim, so all that it calls has to be proved for any type and any order.
@@ -38,6 +38,47 @@ pub fn call_everything<T: Copy, O: Order<T>>(
   _ = range.clamp(value)
   _ = range.relation_to(other)
   _ = swapping_gives_the_converse(range, other)
+}
+
+// The same, for sets.
+pub fn call_everything_on_sets<T: Copy, O: Order<T>>(
+  ranges: List<RangeBy<T, O>>,
+  other: RangeSetBy<T, O>,
+  range: RangeBy<T, O>,
+  value: T,
+) {
+  every_call_ends(ranges, other, range, value)
+}
+
+// Nothing here supposes that the order is total.
+fn every_call_ends<T: Copy, O: Order<T>>(
+  ranges: List<RangeBy<T, O>>,
+  other: RangeSetBy<T, O>,
+  range: RangeBy<T, O>,
+  value: T,
+) {
+  claim terminates
+
+  _ = RangeSetBy<T, O>.empty()
+  var set = RangeSetBy<T, O>.of(ranges)
+  set.add(range)
+  set.remove(range)
+  _ = set.pieces()
+  _ = set.piece_count()
+  _ = set.is_empty()
+  _ = set.span()
+  _ = set.contains(value)
+  _ = set.piece_containing(value)
+  _ = set.intersects(range)
+  _ = set.encloses(range)
+  _ = set.seek_forward(value) catch _ { value }
+  _ = set.seek_backward(value) catch _ { value }
+  _ = set.covered_part(range)
+  _ = set.free_part(range)
+  _ = set.complement()
+  _ = set.union(other)
+  _ = set.intersection(other)
+  _ = set.difference(other)
 }
 
 fn swapping_gives_the_converse<T: Copy, O: Order<T>>(a: RangeBy<T, O>, b: RangeBy<T, O>) -> Bool {
