@@ -7,8 +7,17 @@ part of cutrange
 
 // The pieces that any ranges make, if none is empty. Of tied ends, the earliest range's is kept.
 fn merge<T: Copy, O: Order<T>>(take ranges: List<Stretch<T, O>>) -> List<Stretch<T, O>> {
+  claim if is_total<T, O>() and none_is_empty(old ranges) {
+    are_pieces(result) and every cut: Cut<T, O> { cover(result, cut) == cover(old ranges, cut) }
+  }
+
   var given = List<Given<T, O>>()
-  for position, range in take ranges { given.push(Given { range, position }) }
+  for position, range in take ranges {
+    invariant given.size == position
+    invariant every at in 0..position { identical(given[at].range, (old ranges)[at]) }
+
+    given.push(Given { range, position })
+  }
 
   // The sort is stable, so the earliest of tied lower ends comes first.
   given.sort_with((a, b) => a.range.lower.is_below(b.range.lower))
@@ -20,12 +29,33 @@ type Given<T: Copy, O: Order<T>> { range: Stretch<T, O>, position: Int }
 
 // Joins the ranges that overlap or meet. They have to be sorted by their lower cuts.
 fn merge_sorted<T: Copy, O: Order<T>>(take given: List<Given<T, O>>) -> List<Stretch<T, O>> {
+  spec is_valid = is_total<T, O>() and are_sorted(old given)
+
+  claim if is_valid {
+    are_pieces(result) and every cut: Cut<T, O> {
+      cover(result, cut) == any each in old given { each.range.covers(cut) }
+    }
+  }
+
   var pieces = List<Stretch<T, O>>()
   if given.is_empty() { return pieces }
 
   // These are the ranges that supply the ends of the piece that's being built.
   var lowest = 0, highest = 0
   for at in 1..given.size {
+    spec lower = given[lowest].range.lower
+    spec upper = given[highest].range.upper
+
+    invariant 0 <= lowest <= highest < at
+    invariant if is_valid { are_pieces(pieces) and lower.is_below(upper) }
+    invariant if is_valid { every piece in pieces { piece.upper.is_below(lower) } }
+    invariant if is_valid {
+      every cut: Cut<T, O> {
+        (cover(pieces, cut) or Stretch { lower, upper }.covers(cut))
+          == any done in 0..at { given[done].range.covers(cut) }
+      }
+    }
+
     if given[highest].range.upper.is_below(given[at].range.lower) {
       pieces.push(Stretch { lower: given[lowest].range.lower, upper: given[highest].range.upper })
       lowest = at
@@ -52,6 +82,12 @@ fn unite<T: Copy, O: Order<T>>(
   take first: List<Stretch<T, O>>,
   take second: List<Stretch<T, O>>,
 ) -> List<Stretch<T, O>> {
+  claim if is_total<T, O>() and are_pieces(old first) and are_pieces(old second) {
+    are_pieces(result) and every cut: Cut<T, O> {
+      cover(result, cut) == (cover(old first, cut) or cover(old second, cut))
+    }
+  }
+
   first.append(second)
   merge(first)
 }
@@ -61,8 +97,24 @@ fn gaps<T: Copy, O: Order<T>>(
   take pieces: List<Stretch<T, O>>,
   take window: RangeBy<T, O>,
 ) -> List<Stretch<T, O>> {
+  spec is_valid = is_total<T, O>() and are_pieces(old pieces) and all_intersect(old pieces, old window)
+
+  claim if is_valid {
+    are_pieces(result) and every cut: Cut<T, O> {
+      cover(result, cut) == ((old window).covers(cut) and not cover(old pieces, cut))
+    }
+  }
+
   var found = List<Stretch<T, O>>(), lower = window.lower
-  for piece in pieces {
+  for at, piece in pieces {
+    invariant identical(lower, if at == 0 { (old window).lower } else { pieces[at - 1].upper })
+    invariant if is_valid { are_pieces(found) and every gap in found { gap.upper.is_below(lower) } }
+    invariant if is_valid {
+      every cut: Cut<T, O> {
+        cover(found, cut) == (cut.is_below(lower) and (old window).covers(cut) and not cover(pieces, cut))
+      }
+    }
+
     if lower.is_below(piece.lower) { found.push(Stretch { lower, upper: piece.lower }) }
     lower = piece.upper
   }
@@ -72,5 +124,48 @@ fn gaps<T: Copy, O: Order<T>>(
 }
 
 fn invert<T: Copy, O: Order<T>>(take pieces: List<Stretch<T, O>>) -> List<Stretch<T, O>> {
+  claim if is_total<T, O>() and are_pieces(old pieces) {
+    are_pieces(result) and every cut: Cut<T, O> {
+      cover(result, cut) == (cut is not :above_all and not cover(old pieces, cut))
+    }
+  }
+
   gaps(pieces, RangeBy<T, O>.all())
+}
+
+// The claims above are written in these terms.
+
+// Whether the place just above a cut is inside. Claims go by cuts and not by values, since a piece
+// such as (1, 2) may hold no value. A value's place is the one just above the cut before it.
+spec fn Stretch.covers(self, cut: Cut<T, O>) -> Bool {
+  not cut.is_below(@lower) and cut.is_below(@upper)
+}
+
+spec fn RangeBy.covers(self, cut: Cut<T, O>) -> Bool {
+  not cut.is_below(@lower) and cut.is_below(@upper)
+}
+
+spec fn cover<T: Copy, O: Order<T>>(stretches: [Stretch<T, O>], cut: Cut<T, O>) -> Bool {
+  any stretch in stretches { stretch.covers(cut) }
+}
+
+spec fn none_is_empty<T: Copy, O: Order<T>>(stretches: [Stretch<T, O>]) -> Bool {
+  every stretch in stretches { stretch.lower.is_below(stretch.upper) }
+}
+
+// None is empty, and they ascend with a gap between any two.
+spec fn are_pieces<T: Copy, O: Order<T>>(pieces: [Stretch<T, O>]) -> Bool {
+  none_is_empty(pieces) and every later in 0..pieces.size {
+    every earlier in 0..later { pieces[earlier].upper.is_below(pieces[later].lower) }
+  }
+}
+
+spec fn are_sorted<T: Copy, O: Order<T>>(given: [Given<T, O>]) -> Bool {
+  (every each in given { each.range.lower.is_below(each.range.upper) }) and every later in 0..given.size {
+    every earlier in 0..later { not given[later].range.lower.is_below(given[earlier].range.lower) }
+  }
+}
+
+spec fn all_intersect<T: Copy, O: Order<T>>(pieces: [Stretch<T, O>], window: RangeBy<T, O>) -> Bool {
+  every piece in pieces { piece.lower.is_below(window.upper) and window.lower.is_below(piece.upper) }
 }
