@@ -8,6 +8,7 @@ pub type RangeSet<T: Ordered + Copy> = RangeSetBy<T, Natural>
 // A set of ranges whose values are ordered by O. It's made of pieces, which aren't empty, and
 // ascend with a gap between neighbours.
 pub type RangeSetBy<T: Copy, O: Order<T>> { stored: ChunkedList<Stretch<T, O>> }
+  claim if is_total<T, O>() { are_pieces(@stored.items) }
 
 // The cuts of a range that isn't empty. Sets keep these in place of ranges, since Stet can't prove
 // ChunkedList's claims for an item type whose own claim asks an Order, as RangeBy's does.
@@ -44,13 +45,34 @@ RangeSetBy<T: Shown + Copy, O: Order<T>> is Shown {
   fn text(self) -> Text { "\{{@pieces().map(piece => "{piece}").join(", ")}}" }
 }
 
-pub fn RangeSetBy.empty() -> RangeSetBy<T, O> { set_of_pieces<T, O>([]) }
+pub fn RangeSetBy.empty() -> RangeSetBy<T, O> {
+  claim result.is_empty()
+
+  set_of_pieces<T, O>([])
+}
 
 // The values that are in any of the ranges, which may come in any order. Ranges that overlap or
 // meet become one piece. Of tied ends, the earliest range's is kept.
 pub fn RangeSetBy.of(take ranges: List<RangeBy<T, O>>) -> RangeSetBy<T, O> {
+  claim if is_total<T, O>() {
+    every cut: Cut<T, O> {
+      result.covers(cut) == (old ranges).any(range => range.covers(cut))
+    }
+  }
+
+  claim if is_total<T, O>() {
+    every value: T {
+      result.contains(value) == (old ranges).any(range => range.contains(value))
+    }
+  }
+
   var given = List<Stretch<T, O>>()
-  for range in take ranges {
+  for at, range in take ranges {
+    invariant none_is_empty(given)
+    invariant every cut: Cut<T, O> {
+      cover(given, cut) == any done in 0..at { (old ranges)[done].covers(cut) }
+    }
+
     if range.is_empty() { continue }
     RangeBy { lower, upper } = take range
     given.push(Stretch { lower, upper })
@@ -60,13 +82,34 @@ pub fn RangeSetBy.of(take ranges: List<RangeBy<T, O>>) -> RangeSetBy<T, O> {
 }
 
 fn set_of_pieces<T: Copy, O: Order<T>>(take pieces: List<Stretch<T, O>>) -> RangeSetBy<T, O> {
+  proved require if is_total<T, O>() { are_pieces(pieces) }
+  claim identical(result.stored.items, old pieces)
+
   RangeSetBy { stored: ChunkedList.of(pieces) }
 }
 
 // A copy of the pieces, in ascending order.
 pub fn RangeSetBy.pieces(self) -> List<RangeBy<T, O>> {
+  claim result.size == @piece_count()
+  claim if is_total<T, O>() {
+    every at, piece in result { @stored.items[at].is_range(piece) }
+  }
+
+  claim if is_total<T, O>() { result.all(piece => not piece.is_empty()) }
+  claim if is_total<T, O>() {
+    every at in 1..result.size { result[at - 1].relation_to(result[at]) == :before }
+  }
+
   var ranges = List<RangeBy<T, O>>()
-  for piece in take @stored.list() { ranges.push(piece.range()) }
+  for at, piece in take @stored.list() {
+    invariant ranges.size == at
+    invariant if is_total<T, O>() {
+      every done, range in ranges { @stored.items[done].is_range(range) }
+    }
+
+    ranges.push(piece.range())
+  }
+
   ranges
 }
 
@@ -81,6 +124,11 @@ pub fn RangeSetBy.span(self) -> RangeBy<T, O> {
 }
 
 pub fn RangeSetBy.contains(self, value: T) -> Bool {
+  claim if is_total<T, O>() { result == @covers(:before(value)) }
+  claim if @pieces() returns pieces {
+    if is_total<T, O>() { result == pieces.any(piece => piece.contains(value)) }
+  }
+
   at = @count_below_value(value)
   at < @piece_count() and not @stored.item(at).lower.is_above_value(value)
 }
@@ -129,13 +177,23 @@ pub fn RangeSetBy.seek_backward(self, value: T) -> T fails SeekError {
 
 // The part of the window that the set covers. Of tied ends, the set's is kept.
 pub fn RangeSetBy.covered_part(self, window: RangeBy<T, O>) -> RangeSetBy<T, O> {
-  var pieces = List<Stretch<T, O>>()
-  for at in @count_below(window.lower)..@count_starting_below(window.upper) {
-    piece = @stored.item(at)
-    pieces.push(Stretch {
-      lower: piece.lower.max(window.lower),
-      upper: piece.upper.min(window.upper),
-    })
+  claim if is_total<T, O>() {
+    every cut: Cut<T, O> { result.covers(cut) == (window.covers(cut) and @covers(cut)) }
+  }
+
+  claim if is_total<T, O>() {
+    every value: T {
+      result.contains(value) == (window.contains(value) and @contains(value))
+    }
+  }
+
+  var pieces = @pieces_intersecting(window)
+  if edit pieces.first() is some(first) and first.lower.is_below(window.lower) {
+    first.lower = window.lower
+  }
+
+  if edit pieces.last() is some(last) and window.upper.is_below(last.upper) {
+    last.upper = window.upper
   }
 
   set_of_pieces(pieces)
@@ -143,11 +201,35 @@ pub fn RangeSetBy.covered_part(self, window: RangeBy<T, O>) -> RangeSetBy<T, O> 
 
 // The part of the window that the set doesn't cover. Of tied ends, the window's is kept.
 pub fn RangeSetBy.free_part(self, window: RangeBy<T, O>) -> RangeSetBy<T, O> {
+  claim if is_total<T, O>() {
+    every cut: Cut<T, O> {
+      result.covers(cut) == (window.covers(cut) and not @covers(cut))
+    }
+  }
+
+  claim if is_total<T, O>() {
+    every value: T {
+      result.contains(value) == (window.contains(value) and not @contains(value))
+    }
+  }
+
   set_of_pieces(gaps(@pieces_intersecting(window), window))
 }
 
 // Changes this set, and none of its copies. Of tied ends, this and `remove` keep the set's.
 pub fn RangeSetBy.add(edit self, take range: RangeBy<T, O>) {
+  claim if is_total<T, O>() {
+    every cut: Cut<T, O> {
+      @covers(cut) == ((old self).covers(cut) or (old range).covers(cut))
+    }
+  }
+
+  claim if is_total<T, O>() {
+    every value: T {
+      @contains(value) == ((old self).contains(value) or (old range).contains(value))
+    }
+  }
+
   if range.is_empty() { return }
 
   // These are the pieces that overlap or meet the range.
@@ -167,8 +249,20 @@ pub fn RangeSetBy.add(edit self, take range: RangeBy<T, O>) {
 }
 
 pub fn RangeSetBy.remove(edit self, take range: RangeBy<T, O>) {
-  (from, to) = (@count_below(range.lower), @count_starting_below(range.upper))
-  if to <= from { return }
+  claim if is_total<T, O>() {
+    every cut: Cut<T, O> {
+      @covers(cut) == ((old self).covers(cut) and not (old range).covers(cut))
+    }
+  }
+
+  claim if is_total<T, O>() {
+    every value: T {
+      @contains(value) == ((old self).contains(value) and not (old range).contains(value))
+    }
+  }
+
+  (from, to) = @intersecting(range)
+  if from == to { return }
 
   var left = List<Stretch<T, O>>()
   (lower, upper) = (@stored.item(from).lower, @stored.item(to - 1).upper)
@@ -178,30 +272,101 @@ pub fn RangeSetBy.remove(edit self, take range: RangeBy<T, O>) {
 }
 
 // The values that aren't in the set.
-pub fn RangeSetBy.complement(self) -> RangeSetBy<T, O> { set_of_pieces(invert(@stored.list())) }
+pub fn RangeSetBy.complement(self) -> RangeSetBy<T, O> {
+  claim if is_total<T, O>() {
+    every cut: Cut<T, O> {
+      result.covers(cut) == (cut is not :above_all and not @covers(cut))
+    }
+  }
+
+  claim if is_total<T, O>() {
+    every value: T { result.contains(value) == not @contains(value) }
+  }
+
+  set_of_pieces(invert(@stored.list()))
+}
 
 // The values that are in either set. Of tied ends, this and the next two keep the first set's.
 pub fn RangeSetBy.union(self, other: RangeSetBy<T, O>) -> RangeSetBy<T, O> {
+  claim if is_total<T, O>() {
+    every cut: Cut<T, O> { result.covers(cut) == (@covers(cut) or other.covers(cut)) }
+  }
+
+  claim if is_total<T, O>() {
+    every value: T {
+      result.contains(value) == (@contains(value) or other.contains(value))
+    }
+  }
+
   set_of_pieces(unite(@stored.list(), other.stored.list()))
 }
 
 // The values that are in both sets.
 pub fn RangeSetBy.intersection(self, other: RangeSetBy<T, O>) -> RangeSetBy<T, O> {
+  claim if is_total<T, O>() {
+    every cut: Cut<T, O> { result.covers(cut) == (@covers(cut) and other.covers(cut)) }
+  }
+
+  claim if is_total<T, O>() {
+    every value: T {
+      result.contains(value) == (@contains(value) and other.contains(value))
+    }
+  }
+
   set_of_pieces(invert(unite(invert(@stored.list()), invert(other.stored.list()))))
 }
 
 // The values that are in this set and not in the other.
 pub fn RangeSetBy.difference(self, other: RangeSetBy<T, O>) -> RangeSetBy<T, O> {
+  claim if is_total<T, O>() {
+    every cut: Cut<T, O> {
+      result.covers(cut) == (@covers(cut) and not other.covers(cut))
+    }
+  }
+
+  claim if is_total<T, O>() {
+    every value: T {
+      result.contains(value) == (@contains(value) and not other.contains(value))
+    }
+  }
+
   set_of_pieces(invert(unite(invert(@stored.list()), other.stored.list())))
 }
 
 fn RangeSetBy.pieces_intersecting(self, window: RangeBy<T, O>) -> List<Stretch<T, O>> {
+  claim if is_total<T, O>() { are_pieces(result) and all_intersect(result, window) }
+  claim if is_total<T, O>() {
+    every cut: Cut<T, O> {
+      if window.covers(cut) { cover(result, cut) == @covers(cut) }
+    }
+  }
+
   var pieces = List<Stretch<T, O>>()
-  for at in @count_below(window.lower)..@count_starting_below(window.upper) {
+  (from, to) = @intersecting(window)
+  for at in from..to {
+    invariant identical(pieces, @stored.items[from..at])
+
     pieces.push(@stored.item(at))
   }
 
   pieces
+}
+
+// The pieces that intersect the range are from the first index up to but not including the second.
+fn RangeSetBy.intersecting(self, range: RangeBy<T, O>) -> (Int, Int) {
+  claim 0 <= result.0 <= result.1 <= @piece_count()
+  claim if is_total<T, O>() {
+    every at, piece in @stored.items {
+      (result.0 <= at < result.1)
+        == (range.lower.is_below(piece.upper) and piece.lower.is_below(range.upper))
+    }
+  }
+
+  from = @count_below(range.lower)
+  to = @stored.partition_point(piece => piece.lower.is_below(range.upper))
+
+  // The searches cross if the range is empty, or if the order isn't total.
+  (from, max(from, to))
 }
 
 // How many pieces are wholly below the cut. That includes one that ends at it.
@@ -213,6 +378,10 @@ fn RangeSetBy.count_below_value(self, value: T) -> Int {
   @stored.partition_point(piece => not piece.upper.is_above_value(value))
 }
 
-fn RangeSetBy.count_starting_below(self, cut: Cut<T, O>) -> Int {
-  @stored.partition_point(piece => piece.lower.is_below(cut))
+// The claims above are written in these terms, and in those of sweeps.stet.
+
+spec fn RangeSetBy.covers(self, cut: Cut<T, O>) -> Bool { cover(@stored.items, cut) }
+
+spec fn Stretch.is_range(self, range: RangeBy<T, O>) -> Bool {
+  identical(@lower, range.lower) and identical(@upper, range.upper)
 }

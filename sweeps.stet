@@ -48,7 +48,10 @@ fn merge_sorted<T: Copy, O: Order<T>>(take given: List<Given<T, O>>) -> List<Str
 
     invariant 0 <= lowest <= highest < at
     invariant if is_valid { are_pieces(pieces) and lower.is_below(upper) }
-    invariant if is_valid { every piece in pieces { piece.upper.is_below(lower) } }
+    invariant if is_valid {
+      every piece in pieces { piece.upper.is_below(lower) }
+    }
+
     invariant if is_valid {
       every cut: Cut<T, O> {
         (cover(pieces, cut) or Stretch { lower, upper }.covers(cut))
@@ -97,7 +100,8 @@ fn gaps<T: Copy, O: Order<T>>(
   take pieces: List<Stretch<T, O>>,
   take window: RangeBy<T, O>,
 ) -> List<Stretch<T, O>> {
-  spec is_valid = is_total<T, O>() and are_pieces(old pieces) and all_intersect(old pieces, old window)
+  spec is_valid =
+    is_total<T, O>() and are_pieces(old pieces) and all_intersect(old pieces, old window)
 
   claim if is_valid {
     are_pieces(result) and every cut: Cut<T, O> {
@@ -108,10 +112,14 @@ fn gaps<T: Copy, O: Order<T>>(
   var found = List<Stretch<T, O>>(), lower = window.lower
   for at, piece in pieces {
     invariant identical(lower, if at == 0 { (old window).lower } else { pieces[at - 1].upper })
-    invariant if is_valid { are_pieces(found) and every gap in found { gap.upper.is_below(lower) } }
+    invariant if is_valid {
+      are_pieces(found) and every gap in found { gap.upper.is_below(lower) }
+    }
+
     invariant if is_valid {
       every cut: Cut<T, O> {
-        cover(found, cut) == (cut.is_below(lower) and (old window).covers(cut) and not cover(pieces, cut))
+        cover(found, cut)
+          == (cut.is_below(lower) and (old window).covers(cut) and not cover(pieces, cut))
       }
     }
 
@@ -161,11 +169,19 @@ spec fn are_pieces<T: Copy, O: Order<T>>(pieces: [Stretch<T, O>]) -> Bool {
 }
 
 spec fn are_sorted<T: Copy, O: Order<T>>(given: [Given<T, O>]) -> Bool {
-  (every each in given { each.range.lower.is_below(each.range.upper) }) and every later in 0..given.size {
-    every earlier in 0..later { not given[later].range.lower.is_below(given[earlier].range.lower) }
-  }
+  (every each in given { each.range.lower.is_below(each.range.upper) })
+    and every later in 0..given.size {
+      every earlier in 0..later {
+        not given[later].range.lower.is_below(given[earlier].range.lower)
+      }
+    }
 }
 
-spec fn all_intersect<T: Copy, O: Order<T>>(pieces: [Stretch<T, O>], window: RangeBy<T, O>) -> Bool {
-  every piece in pieces { piece.lower.is_below(window.upper) and window.lower.is_below(piece.upper) }
+spec fn all_intersect<T: Copy, O: Order<T>>(
+  pieces: [Stretch<T, O>],
+  window: RangeBy<T, O>,
+) -> Bool {
+  every piece in pieces {
+    piece.lower.is_below(window.upper) and window.lower.is_below(piece.upper)
+  }
 }
