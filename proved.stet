@@ -48,6 +48,7 @@ pub fn call_everything_on_sets<T: Copy, O: Order<T>>(
   value: T,
 ) {
   every_call_ends(ranges, other, range, value)
+  _ = parts_make_up_the_window(other, range)
 }
 
 // Nothing here supposes that the order is total.
@@ -79,6 +80,20 @@ fn every_call_ends<T: Copy, O: Order<T>>(
   _ = set.union(other)
   _ = set.intersection(other)
   _ = set.difference(other)
+}
+
+// It's the sets that are compared, so even a piece that holds no value can't be lost or shared.
+fn parts_make_up_the_window<T: Copy, O: Order<T>>(
+  set: RangeSetBy<T, O>,
+  window: RangeBy<T, O>,
+) -> Bool {
+  claim if is_total<T, O>() { result }
+
+  (covered, free) = (set.covered_part(window), set.free_part(window))
+  both = covered.union(free)
+  covered.intersection(free).is_empty()
+    and both.encloses(window)
+    and both.difference(RangeSetBy<T, O>.of([window])).is_empty()
 }
 
 fn swapping_gives_the_converse<T: Copy, O: Order<T>>(a: RangeBy<T, O>, b: RangeBy<T, O>) -> Bool {

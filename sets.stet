@@ -115,10 +115,24 @@ pub fn RangeSetBy.pieces(self) -> List<RangeBy<T, O>> {
 
 pub fn RangeSetBy.piece_count(self) -> Int { @stored.size() }
 
-pub fn RangeSetBy.is_empty(self) -> Bool { @piece_count() == 0 }
+pub fn RangeSetBy.is_empty(self) -> Bool {
+  claim if is_total<T, O>() {
+    result == every cut: Cut<T, O> { not @covers(cut) }
+  }
+
+  prove if is_total<T, O>() and @piece_count() > 0 { @covers(@stored.items[0].lower) }
+
+  @piece_count() == 0
+}
 
 // The smallest range that encloses every piece. An empty set's is the empty range.
 pub fn RangeSetBy.span(self) -> RangeBy<T, O> {
+  claim if is_total<T, O>() {
+    every outer: RangeBy<T, O> {
+      outer.encloses(result) == @stored.items.all(piece => piece.is_inside(outer))
+    }
+  }
+
   if @is_empty() { return RangeBy<T, O>.empty() }
   between(@stored.item(0).lower, @stored.item(@piece_count() - 1).upper)
 }
@@ -134,6 +148,11 @@ pub fn RangeSetBy.contains(self, value: T) -> Bool {
 }
 
 pub fn RangeSetBy.piece_containing(self, value: T) -> RangeBy<T, O>? {
+  claim if is_total<T, O>() { (result is none) == not @contains(value) }
+  claim if is_total<T, O>() and result is some(found) {
+    found.contains(value) and @stored.items.any(piece => piece.is_range(found))
+  }
+
   at = @count_below_value(value)
   if at == @piece_count() or @stored.item(at).lower.is_above_value(value) { return none }
   @stored.item(at).range()
@@ -141,22 +160,67 @@ pub fn RangeSetBy.piece_containing(self, value: T) -> RangeBy<T, O>? {
 
 // Whether any piece intersects the range.
 pub fn RangeSetBy.intersects(self, range: RangeBy<T, O>) -> Bool {
+  claim if is_total<T, O>() {
+    result == any cut: Cut<T, O> { range.covers(cut) and @covers(cut) }
+  }
+
   at = @count_below(range.lower)
+  prove if is_total<T, O>()
+      and at < @piece_count()
+      and @stored.items[at].lower.is_below(range.upper) {
+    @covers(range.lower.max(@stored.items[at].lower))
+      and range.covers(range.lower.max(@stored.items[at].lower))
+  }
+
   at < @piece_count() and @stored.item(at).lower.is_below(range.upper)
 }
 
 // Whether no part of the range is outside the set. Every set encloses the empty range.
 pub fn RangeSetBy.encloses(self, range: RangeBy<T, O>) -> Bool {
+  claim if is_total<T, O>() {
+    result == every cut: Cut<T, O> { @covers(cut) or not range.covers(cut) }
+  }
+
   if range.is_empty() { return true }
   at = @count_below(range.lower)
+  prove range.covers(range.lower) or not is_total<T, O>()
   if at == @piece_count() { return false }
   piece = @stored.item(at)
+  prove if is_total<T, O>() { not @covers(piece.upper) }
   not range.lower.is_below(piece.lower) and not piece.upper.is_below(range.upper)
 }
 
 // Returns the value itself if it's in the set, and otherwise the value at the next piece's lower
 // end. It fails if that end is open, and doesn't go on to a later piece.
 pub fn RangeSetBy.seek_forward(self, value: T) -> T fails SeekError {
+  claim if is_total<T, O>() and @contains(value) { succeeds and identical(result, value) }
+  claim if is_total<T, O>() {
+    (fails :no_piece) == @stored.items.all(piece => not piece.upper.is_above_value(value))
+  }
+
+  // From outside the set, it's the next piece's lower end that decides.
+  claim if is_total<T, O>() {
+    every at, next in @stored.items {
+      if next.lower.is_above_value(value)
+          and (at == 0 or not @stored.items[at - 1].upper.is_above_value(value)) {
+        if next.lower is :before(low) {
+          succeeds and identical(result, low)
+        } else {
+          fails :open_end
+        }
+      }
+    }
+  }
+
+  // A scan that starts from the answer misses no member, and never goes back.
+  claim if is_total<T, O>() and succeeds {
+    @contains(result) and not O.is_before(result, value) and every member: T {
+      if @contains(member) {
+        O.is_before(member, value) or not O.is_before(member, result)
+      }
+    }
+  }
+
   at = @count_below_value(value)
   if at == @piece_count() { fail :no_piece }
   lower = @stored.item(at).lower
@@ -167,6 +231,32 @@ pub fn RangeSetBy.seek_forward(self, value: T) -> T fails SeekError {
 
 // The mirror of `seek_forward`, which lands on the previous piece's upper end.
 pub fn RangeSetBy.seek_backward(self, value: T) -> T fails SeekError {
+  claim if is_total<T, O>() and @contains(value) { succeeds and identical(result, value) }
+  claim if is_total<T, O>() {
+    (fails :no_piece) == @stored.items.all(piece => piece.lower.is_above_value(value))
+  }
+
+  claim if is_total<T, O>() {
+    every at, previous in @stored.items {
+      if not previous.upper.is_above_value(value)
+          and (at + 1 == @piece_count() or @stored.items[at + 1].lower.is_above_value(value)) {
+        if previous.upper is :after(high) {
+          succeeds and identical(result, high)
+        } else {
+          fails :open_end
+        }
+      }
+    }
+  }
+
+  claim if is_total<T, O>() and succeeds {
+    @contains(result) and not O.is_before(value, result) and every member: T {
+      if @contains(member) {
+        O.is_before(value, member) or not O.is_before(result, member)
+      }
+    }
+  }
+
   started = @stored.partition_point(piece => not piece.lower.is_above_value(value))
   if started == 0 { fail :no_piece }
   upper = @stored.item(started - 1).upper
@@ -384,4 +474,8 @@ spec fn RangeSetBy.covers(self, cut: Cut<T, O>) -> Bool { cover(@stored.items, c
 
 spec fn Stretch.is_range(self, range: RangeBy<T, O>) -> Bool {
   identical(@lower, range.lower) and identical(@upper, range.upper)
+}
+
+spec fn Stretch.is_inside(self, range: RangeBy<T, O>) -> Bool {
+  not @lower.is_below(range.lower) and not range.upper.is_below(@upper)
 }
