@@ -66,14 +66,37 @@ pub fn RangeSetBy.of(take ranges: List<RangeBy<T, O>>) -> RangeSetBy<T, O> {
     }
   }
 
+  claim if is_total<T, O>() {
+    every piece in result.stored.items {
+      is_earliest_lower(old ranges, piece.lower) and is_earliest_upper(old ranges, piece.upper)
+    }
+  }
+
   var given = List<Stretch<T, O>>()
+  spec var sources: List<Int> = []
   for at, range in take ranges {
     invariant none_is_empty(given)
     invariant every cut: Cut<T, O> {
       cover(given, cut) == any done in 0..at { (old ranges)[done].covers(cut) }
     }
 
+    invariant sources.size == given.size
+    invariant every index, source in sources {
+      0 <= source < at and given[index].is_range((old ranges)[source])
+    }
+
+    invariant every later in 0..sources.size {
+      every earlier in 0..later { sources[earlier] < sources[later] }
+    }
+
+    invariant every done in 0..at {
+      (old ranges)[done].is_empty() or any index in 0..sources.size {
+        sources[index] == done and given[index].is_range((old ranges)[done])
+      }
+    }
+
     if range.is_empty() { continue }
+    spec sources = sources + [at]
     RangeBy { lower, upper } = take range
     given.push(Stretch { lower, upper })
   }
@@ -277,7 +300,24 @@ pub fn RangeSetBy.covered_part(self, window: RangeBy<T, O>) -> RangeSetBy<T, O> 
     }
   }
 
+  claim if is_total<T, O>() { keeps_ends_of(result.stored.items, @stored.items) }
+
   var pieces = @pieces_intersecting(window)
+  prove if is_total<T, O>() { keeps_ends_of(pieces, @stored.items) }
+  prove if is_total<T, O>() and pieces.size > 0 and pieces[0].lower.is_below(window.lower) {
+    every own in @stored.items {
+      not coincide(own.lower, window.lower) and not coincide(own.upper, window.lower)
+    }
+  }
+
+  prove if is_total<T, O>()
+      and pieces.size > 0
+      and window.upper.is_below(pieces[pieces.size - 1].upper) {
+    every own in @stored.items {
+      not coincide(own.lower, window.upper) and not coincide(own.upper, window.upper)
+    }
+  }
+
   if edit pieces.first() is some(first) and first.lower.is_below(window.lower) {
     first.lower = window.lower
   }
@@ -303,6 +343,10 @@ pub fn RangeSetBy.free_part(self, window: RangeBy<T, O>) -> RangeSetBy<T, O> {
     }
   }
 
+  claim if is_total<T, O>() {
+    keeps_end(result.stored.items, window.lower) and keeps_end(result.stored.items, window.upper)
+  }
+
   set_of_pieces(gaps(@pieces_intersecting(window), window))
 }
 
@@ -319,6 +363,8 @@ pub fn RangeSetBy.add(edit self, take range: RangeBy<T, O>) {
       @contains(value) == ((old self).contains(value) or (old range).contains(value))
     }
   }
+
+  claim if is_total<T, O>() { keeps_ends_of(@stored.items, old @stored.items) }
 
   if range.is_empty() { return }
 
@@ -350,6 +396,8 @@ pub fn RangeSetBy.remove(edit self, take range: RangeBy<T, O>) {
       @contains(value) == ((old self).contains(value) and not (old range).contains(value))
     }
   }
+
+  claim if is_total<T, O>() { keeps_ends_of(@stored.items, old @stored.items) }
 
   (from, to) = @intersecting(range)
   if from == to { return }
@@ -388,6 +436,8 @@ pub fn RangeSetBy.union(self, other: RangeSetBy<T, O>) -> RangeSetBy<T, O> {
     }
   }
 
+  claim if is_total<T, O>() { keeps_ends_of(result.stored.items, @stored.items) }
+
   set_of_pieces(unite(@stored.list(), other.stored.list()))
 }
 
@@ -403,7 +453,9 @@ pub fn RangeSetBy.intersection(self, other: RangeSetBy<T, O>) -> RangeSetBy<T, O
     }
   }
 
-  set_of_pieces(invert(unite(invert(@stored.list()), invert(other.stored.list()))))
+  claim if is_total<T, O>() { keeps_ends_of(result.stored.items, @stored.items) }
+
+  set_of_pieces(without(@stored.list(), invert(other.stored.list())))
 }
 
 // The values that are in this set and not in the other.
@@ -420,7 +472,9 @@ pub fn RangeSetBy.difference(self, other: RangeSetBy<T, O>) -> RangeSetBy<T, O> 
     }
   }
 
-  set_of_pieces(invert(unite(invert(@stored.list()), other.stored.list())))
+  claim if is_total<T, O>() { keeps_ends_of(result.stored.items, @stored.items) }
+
+  set_of_pieces(without(@stored.list(), other.stored.list()))
 }
 
 fn RangeSetBy.pieces_intersecting(self, window: RangeBy<T, O>) -> List<Stretch<T, O>> {
@@ -429,6 +483,10 @@ fn RangeSetBy.pieces_intersecting(self, window: RangeBy<T, O>) -> List<Stretch<T
     every cut: Cut<T, O> {
       if window.covers(cut) { cover(result, cut) == @covers(cut) }
     }
+  }
+
+  claim every piece in result {
+    any own in @stored.items { identical(piece, own) }
   }
 
   var pieces = List<Stretch<T, O>>()
@@ -478,4 +536,18 @@ spec fn Stretch.is_range(self, range: RangeBy<T, O>) -> Bool {
 
 spec fn Stretch.is_inside(self, range: RangeBy<T, O>) -> Bool {
   not @lower.is_below(range.lower) and not range.upper.is_below(@upper)
+}
+
+spec fn is_earliest_lower<T: Copy, O: Order<T>>(ranges: [RangeBy<T, O>], cut: Cut<T, O>) -> Bool {
+  any at, range in ranges {
+    identical(range.lower, cut)
+      and every earlier in 0..at { not coincide(ranges[earlier].lower, cut) }
+  }
+}
+
+spec fn is_earliest_upper<T: Copy, O: Order<T>>(ranges: [RangeBy<T, O>], cut: Cut<T, O>) -> Bool {
+  any at, range in ranges {
+    identical(range.upper, cut)
+      and every earlier in 0..at { not coincide(ranges[earlier].upper, cut) }
+  }
 }

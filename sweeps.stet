@@ -11,16 +11,36 @@ fn merge<T: Copy, O: Order<T>>(take ranges: List<Stretch<T, O>>) -> List<Stretch
     are_pieces(result) and every cut: Cut<T, O> { cover(result, cut) == cover(old ranges, cut) }
   }
 
+  claim if is_total<T, O>() and none_is_empty(old ranges) {
+    every piece in result { has_earliest_ends(piece, old ranges) }
+  }
+
   var given = List<Given<T, O>>()
   for position, range in take ranges {
     invariant given.size == position
-    invariant every at in 0..position { identical(given[at].range, (old ranges)[at]) }
+    invariant every at in 0..position {
+      identical(given[at].range, (old ranges)[at]) and given[at].position == at
+    }
 
     given.push(Given { range, position })
   }
 
+  spec unsorted = given
+
   // The sort is stable, so the earliest of tied lower ends comes first.
   given.sort_with((a, b) => a.range.lower.is_below(b.range.lower))
+  prove every each in given {
+    0 <= each.position < (old ranges).size and identical(each.range, (old ranges)[each.position])
+  }
+
+  prove every at in 0..(old ranges).size {
+    any each in given {
+      each.position == at and identical(each.range, (old ranges)[at])
+    }
+  } by {
+    prove unsorted[at].position == at
+  }
+
   merge_sorted(given)
 }
 
@@ -34,6 +54,12 @@ fn merge_sorted<T: Copy, O: Order<T>>(take given: List<Given<T, O>>) -> List<Str
   claim if is_valid {
     are_pieces(result) and every cut: Cut<T, O> {
       cover(result, cut) == any each in old given { each.range.covers(cut) }
+    }
+  }
+
+  claim if is_valid and are_stable(old given) {
+    every piece in result {
+      gives_lower(old given, piece.lower) and gives_upper(old given, piece.upper)
     }
   }
 
@@ -56,6 +82,24 @@ fn merge_sorted<T: Copy, O: Order<T>>(take given: List<Given<T, O>>) -> List<Str
       every cut: Cut<T, O> {
         (cover(pieces, cut) or Stretch { lower, upper }.covers(cut))
           == any done in 0..at { given[done].range.covers(cut) }
+      }
+    }
+
+    invariant if is_valid and are_stable(given) {
+      every piece in pieces {
+        gives_lower(given, piece.lower) and gives_upper(given, piece.upper)
+      }
+    }
+
+    invariant if is_valid {
+      every done in 0..lowest { given[done].range.lower.is_below(lower) }
+    }
+
+    invariant if is_valid {
+      every done in 0..at {
+        given[done].range.upper.is_below(upper)
+          or (coincide(given[done].range.upper, upper)
+            and given[highest].position <= given[done].position)
       }
     }
 
@@ -91,8 +135,26 @@ fn unite<T: Copy, O: Order<T>>(
     }
   }
 
+  claim if is_total<T, O>() and are_pieces(old first) and are_pieces(old second) {
+    keeps_ends_of(result, old first)
+  }
+
   first.append(second)
-  merge(first)
+  spec both = first
+  pieces = merge(first)
+  prove every at, own in old first { identical(both[at], own) }
+  prove if is_total<T, O>() and are_pieces(old first) and are_pieces(old second) {
+    every own in old first {
+      any piece in pieces {
+        not own.lower.is_below(piece.lower) and not piece.upper.is_below(own.upper)
+      }
+    }
+  } by {
+    prove every piece in pieces { not cover(pieces, piece.upper) }
+    prove every own in old first { cover(pieces, own.lower) }
+  }
+
+  pieces
 }
 
 // What's left of the window without pieces that all intersect it.
@@ -109,6 +171,18 @@ fn gaps<T: Copy, O: Order<T>>(
     }
   }
 
+  claim if is_valid {
+    keeps_end(result, (old window).lower) and keeps_end(result, (old window).upper)
+  }
+
+  claim if is_valid {
+    every cut: Cut<T, O> {
+      if (old window).lower.is_below(cut) and cut.is_below((old window).upper) {
+        has_end(result, cut) == has_end(old pieces, cut)
+      }
+    }
+  }
+
   var found = List<Stretch<T, O>>(), lower = window.lower
   for at, piece in pieces {
     invariant identical(lower, if at == 0 { (old window).lower } else { pieces[at - 1].upper })
@@ -120,6 +194,15 @@ fn gaps<T: Copy, O: Order<T>>(
       every cut: Cut<T, O> {
         cover(found, cut)
           == (cut.is_below(lower) and (old window).covers(cut) and not cover(pieces, cut))
+      }
+    }
+
+    invariant if is_valid {
+      every cut: Cut<T, O> {
+        if (old window).lower.is_below(cut) and cut.is_below((old window).upper) {
+          (has_end(found, cut) or identical(cut, lower))
+            == any done in 0..at { pieces[done].has_end(cut) }
+        }
       }
     }
 
@@ -138,7 +221,59 @@ fn invert<T: Copy, O: Order<T>>(take pieces: List<Stretch<T, O>>) -> List<Stretc
     }
   }
 
+  claim if is_total<T, O>() and are_pieces(old pieces) {
+    every cut: Cut<T, O> {
+      cut is :below_all | :above_all or has_end(result, cut) == has_end(old pieces, cut)
+    }
+  }
+
   gaps(pieces, RangeBy<T, O>.all())
+}
+
+// What's in the first pieces and not in the second. Of tied ends, the first's are kept.
+fn without<T: Copy, O: Order<T>>(
+  take first: List<Stretch<T, O>>,
+  take second: List<Stretch<T, O>>,
+) -> List<Stretch<T, O>> {
+  spec is_valid = is_total<T, O>() and are_pieces(old first) and are_pieces(old second)
+
+  claim if is_valid {
+    are_pieces(result) and every cut: Cut<T, O> {
+      cover(result, cut) == (cover(old first, cut) and not cover(old second, cut))
+    }
+  }
+
+  claim if is_valid { keeps_ends_of(result, old first) }
+
+  spec own = first
+  outside = invert(first)
+  spec outside_ends = outside
+  unwanted = unite(outside, second)
+  spec unwanted_ends = unwanted
+  pieces = invert(unwanted)
+  prove if is_valid {
+    every piece in own { has_end(own, piece.lower) and has_end(own, piece.upper) }
+  }
+
+  prove if is_valid {
+    every cut: Cut<T, O> {
+      if has_end(own, cut) { keeps_end(unwanted_ends, cut) }
+    }
+  }
+
+  prove if is_valid {
+    every piece in pieces {
+      has_end(pieces, piece.lower) and has_end(pieces, piece.upper)
+    }
+  }
+
+  prove if is_valid {
+    every cut: Cut<T, O> {
+      if keeps_end(unwanted_ends, cut) { keeps_end(pieces, cut) }
+    }
+  }
+
+  pieces
 }
 
 // The claims above are written in these terms.
@@ -184,4 +319,69 @@ spec fn all_intersect<T: Copy, O: Order<T>>(
   every piece in pieces {
     piece.lower.is_below(window.upper) and window.lower.is_below(piece.upper)
   }
+}
+
+spec fn are_stable<T: Copy, O: Order<T>>(given: [Given<T, O>]) -> Bool {
+  every later in 0..given.size {
+    every earlier in 0..later {
+      given[earlier].range.lower.is_below(given[later].range.lower)
+        or given[earlier].position < given[later].position
+    }
+  }
+}
+
+spec fn gives_lower<T: Copy, O: Order<T>>(given: [Given<T, O>], cut: Cut<T, O>) -> Bool {
+  any source in given {
+    identical(source.range.lower, cut) and every other in given {
+      source.position <= other.position or not coincide(other.range.lower, cut)
+    }
+  }
+}
+
+spec fn gives_upper<T: Copy, O: Order<T>>(given: [Given<T, O>], cut: Cut<T, O>) -> Bool {
+  any source in given {
+    identical(source.range.upper, cut) and every other in given {
+      source.position <= other.position or not coincide(other.range.upper, cut)
+    }
+  }
+}
+
+// Each end is that of the earliest range that has such an end at the same cut.
+spec fn has_earliest_ends<T: Copy, O: Order<T>>(
+  piece: Stretch<T, O>,
+  ranges: [Stretch<T, O>],
+) -> Bool {
+  (any at, range in ranges {
+    identical(range.lower, piece.lower)
+      and every earlier in 0..at { not coincide(ranges[earlier].lower, piece.lower) }
+  })
+    and any at, range in ranges {
+      identical(range.upper, piece.upper)
+        and every earlier in 0..at { not coincide(ranges[earlier].upper, piece.upper) }
+    }
+}
+
+// Any end that's at the same place as the cut is that very cut, and not just one like it.
+spec fn keeps_end<T: Copy, O: Order<T>>(pieces: [Stretch<T, O>], cut: Cut<T, O>) -> Bool {
+  every piece in pieces {
+    (identical(piece.lower, cut) or not coincide(piece.lower, cut))
+      and (identical(piece.upper, cut) or not coincide(piece.upper, cut))
+  }
+}
+
+spec fn keeps_ends_of<T: Copy, O: Order<T>>(
+  pieces: [Stretch<T, O>],
+  first: [Stretch<T, O>],
+) -> Bool {
+  every own in first {
+    keeps_end(pieces, own.lower) and keeps_end(pieces, own.upper)
+  }
+}
+
+spec fn Stretch.has_end(self, cut: Cut<T, O>) -> Bool {
+  identical(@lower, cut) or identical(@upper, cut)
+}
+
+spec fn has_end<T: Copy, O: Order<T>>(pieces: [Stretch<T, O>], cut: Cut<T, O>) -> Bool {
+  any piece in pieces { piece.has_end(cut) }
 }
