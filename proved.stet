@@ -2,7 +2,7 @@
 // import it.
 
 import time { Date }
-import ./cutrange { End, Natural, Order, Range, RangeBy, RangeSetBy, is_total }
+import ./cutrange { End, Natural, Order, Range, RangeBy, RangeSet, RangeSetBy, is_total }
 
 // A generic function is usually proved just for the types that it's called with. But this one is
 // public and has no claim, so all that it calls has to be proved for any type and any order.
@@ -80,6 +80,22 @@ fn every_call_ends<T: Copy, O: Order<T>>(
   _ = set.union(other)
   _ = set.intersection(other)
   _ = set.difference(other)
+}
+
+pub fn compare_and_print_sets<T: Copy + Equal + Shown, O: Order<T>>(
+  a: RangeSetBy<T, O>,
+  b: RangeSetBy<T, O>,
+) {
+  comparing_and_printing_end(a, b)
+}
+
+fn comparing_and_printing_end<T: Copy + Equal + Shown, O: Order<T>>(
+  a: RangeSetBy<T, O>,
+  b: RangeSetBy<T, O>,
+) {
+  claim terminates
+
+  _ = (a == b, "{a}")
 }
 
 // It's the sets that are compared, so even a piece that holds no value can't be lost or shared.
@@ -237,4 +253,13 @@ pub proof fn a_split_scan_reads_each_key_once(
   claim scan.intersection(file).contains(key) == (is_wanted and is_in_file)
   claim scan.subtract(file).list().count(piece => piece.contains(key))
     == if is_wanted and not is_in_file { 1 } else { 0 }
+}
+
+// A night that's offered as free isn't booked, and a night that's asked about and isn't booked is
+// offered.
+pub fn is_offered(stays: [(Date, Date)], from: Date, until: Date, night: Date) -> Bool {
+  claim result == (from <= night < until and not stays.any(stay => stay.0 <= night < stay.1))
+
+  booked = RangeSet<Date>.of(stays.map(stay => Range<Date>.closed_open(stay.0, stay.1)))
+  booked.free_part(Range<Date>.closed_open(from, until)).contains(night)
 }

@@ -31,6 +31,8 @@ SeekError is Shown {
 // How the pieces are chunked depends on how the set came about, so the fields can't be compared.
 RangeSetBy<T: Equal + Copy, O: Order<T>> is Equal {
   fn equals(self, other: Self) -> Bool {
+    claim result == (@stored.items == other.stored.items)
+
     if @piece_count() != other.piece_count() { return false }
     for at in 0..@piece_count() {
       if @stored.item(at) != other.stored.item(at) { return false }
@@ -539,15 +541,17 @@ spec fn Stretch.is_inside(self, range: RangeBy<T, O>) -> Bool {
 }
 
 spec fn is_earliest_lower<T: Copy, O: Order<T>>(ranges: [RangeBy<T, O>], cut: Cut<T, O>) -> Bool {
-  any at, range in ranges {
-    identical(range.lower, cut)
-      and every earlier in 0..at { not coincide(ranges[earlier].lower, cut) }
+  every at, range in ranges {
+    if coincide(range.lower, cut) {
+      identical(range.lower, cut) or any earlier in 0..at { coincide(ranges[earlier].lower, cut) }
+    }
   }
 }
 
 spec fn is_earliest_upper<T: Copy, O: Order<T>>(ranges: [RangeBy<T, O>], cut: Cut<T, O>) -> Bool {
-  any at, range in ranges {
-    identical(range.upper, cut)
-      and every earlier in 0..at { not coincide(ranges[earlier].upper, cut) }
+  every at, range in ranges {
+    if coincide(range.upper, cut) {
+      identical(range.upper, cut) or any earlier in 0..at { coincide(ranges[earlier].upper, cut) }
+    }
   }
 }

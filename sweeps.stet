@@ -351,13 +351,17 @@ spec fn has_earliest_ends<T: Copy, O: Order<T>>(
   piece: Stretch<T, O>,
   ranges: [Stretch<T, O>],
 ) -> Bool {
-  (any at, range in ranges {
-    identical(range.lower, piece.lower)
-      and every earlier in 0..at { not coincide(ranges[earlier].lower, piece.lower) }
+  (every at, range in ranges {
+    if coincide(range.lower, piece.lower) {
+      identical(range.lower, piece.lower)
+        or any earlier in 0..at { coincide(ranges[earlier].lower, piece.lower) }
+    }
   })
-    and any at, range in ranges {
-      identical(range.upper, piece.upper)
-        and every earlier in 0..at { not coincide(ranges[earlier].upper, piece.upper) }
+    and every at, range in ranges {
+      if coincide(range.upper, piece.upper) {
+        identical(range.upper, piece.upper)
+          or any earlier in 0..at { coincide(ranges[earlier].upper, piece.upper) }
+      }
     }
 }
 
