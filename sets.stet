@@ -128,9 +128,6 @@ pub fn RangeSetBy.pieces(self) -> List<RangeBy<T, O>> {
   var ranges = List<RangeBy<T, O>>()
   for at, piece in take @stored.list() {
     invariant ranges.size == at
-    invariant if is_total<T, O>() {
-      every done, range in ranges { @stored.items[done].is_range(range) }
-    }
 
     ranges.push(piece.range())
   }
@@ -540,6 +537,7 @@ spec fn Stretch.is_inside(self, range: RangeBy<T, O>) -> Bool {
   not @lower.is_below(range.lower) and not range.upper.is_below(@upper)
 }
 
+// If any ranges start at the same place as the cut, it's the earliest one's own.
 spec fn is_earliest_lower<T: Copy, O: Order<T>>(ranges: [RangeBy<T, O>], cut: Cut<T, O>) -> Bool {
   every at, range in ranges {
     if coincide(range.lower, cut) {
@@ -548,6 +546,7 @@ spec fn is_earliest_lower<T: Copy, O: Order<T>>(ranges: [RangeBy<T, O>], cut: Cu
   }
 }
 
+// The same, for upper ends.
 spec fn is_earliest_upper<T: Copy, O: Order<T>>(ranges: [RangeBy<T, O>], cut: Cut<T, O>) -> Bool {
   every at, range in ranges {
     if coincide(range.upper, cut) {

@@ -124,7 +124,8 @@ fn Given.takes_upper_end_from(self, other: Given<T, O>) -> Bool {
   }
 }
 
-// The sort finds the two ascending runs, and merges them in one pass.
+// What's in either list of pieces. The sort finds the two ascending runs, and merges them in one
+// pass.
 fn unite<T: Copy, O: Order<T>>(
   take first: List<Stretch<T, O>>,
   take second: List<Stretch<T, O>>,
@@ -214,6 +215,7 @@ fn gaps<T: Copy, O: Order<T>>(
   found
 }
 
+// What's outside the pieces. It has the same bounded ends as they do.
 fn invert<T: Copy, O: Order<T>>(take pieces: List<Stretch<T, O>>) -> List<Stretch<T, O>> {
   claim if is_total<T, O>() and are_pieces(old pieces) {
     are_pieces(result) and every cut: Cut<T, O> {
@@ -321,6 +323,7 @@ spec fn all_intersect<T: Copy, O: Order<T>>(
   }
 }
 
+// Ranges whose lower cuts are tied are in the order that they were given in.
 spec fn are_stable<T: Copy, O: Order<T>>(given: [Given<T, O>]) -> Bool {
   every later in 0..given.size {
     every earlier in 0..later {
@@ -330,6 +333,7 @@ spec fn are_stable<T: Copy, O: Order<T>>(given: [Given<T, O>]) -> Bool {
   }
 }
 
+// Whether the cut is the lower end of the earliest range that starts there.
 spec fn gives_lower<T: Copy, O: Order<T>>(given: [Given<T, O>], cut: Cut<T, O>) -> Bool {
   any source in given {
     identical(source.range.lower, cut) and every other in given {
@@ -338,6 +342,7 @@ spec fn gives_lower<T: Copy, O: Order<T>>(given: [Given<T, O>], cut: Cut<T, O>) 
   }
 }
 
+// The same, for upper ends.
 spec fn gives_upper<T: Copy, O: Order<T>>(given: [Given<T, O>], cut: Cut<T, O>) -> Bool {
   any source in given {
     identical(source.range.upper, cut) and every other in given {
