@@ -1,6 +1,7 @@
-// Two uses of the package: a calendar compares bookings, and a storage engine trims a scan.
+// Two uses of the package: a calendar compares bookings and finds free nights, and a storage engine
+// trims a scan.
 
-import cutrange { Range }
+import cutrange { Range, RangeSet }
 import time { Date }
 
 // A guest leaves in the morning, so a stay leaves out its last day, and another can start on it.
@@ -20,6 +21,13 @@ fn compare_bookings() {
     free = wanted.subtract(booked).list().map(piece => "{piece}")
     Console.print("  {wanted} {relation} it. Free: {free.join(" and ")}")
   }
+}
+
+fn find_free_nights() {
+  var booked = RangeSet<Date>.of([stay_in_june(20, 23), stay_in_june(10, 14), stay_in_june(14, 16)])
+  booked.remove(stay_in_june(22, 23))  // A guest leaves a day early.
+  Console.print("Later it's booked for {booked}.")
+  Console.print("  Free: {booked.free_part(stay_in_june(12, 30))}")
 }
 
 type Keys = Range<Text>
@@ -44,5 +52,6 @@ fn trim_scan() {
 
 fn main() {
   compare_bookings()
+  find_free_nights()
   trim_scan()
 }
