@@ -155,15 +155,7 @@ fn ChunkedList.chunk_at(self, at: Int) -> Int {
   @chunks.partition_point(chunk => chunk.start <= at) - 1
 }
 
-fn renumber<Item: Copy>(edit chunks: List<Chunk<Item>>, first: Int, change: Int) {
-  require 0 <= first <= chunks.size
-  proved require every index in first..chunks.size { 0 <= chunks[index].start + change <= 1 << 60 }
-  claim chunks.size == old chunks.size
-  claim every index, chunk in chunks {
-    identical(chunk.items, (old chunks)[index].items)
-      and chunk.start == (old chunks)[index].start + if index < first { 0 } else { change }
-  }
-
+inline fn renumber<Item: Copy>(edit chunks: List<Chunk<Item>>, first: Int, change: Int) {
   for index in first..chunks.size { chunks[index].start += change }
 }
 

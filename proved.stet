@@ -103,7 +103,7 @@ fn parts_make_up_the_window<T: Copy, O: Order<T>>(
   set: RangeSetBy<T, O>,
   window: RangeBy<T, O>,
 ) -> Bool {
-  claim if is_total<T, O>() { result }
+  claim if set.is_valid() { result }
 
   (covered, free) = (set.covered_part(window), set.free_part(window))
   both = covered.union(free)

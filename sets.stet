@@ -8,7 +8,15 @@ pub type RangeSet<T: Ordered + Copy> = RangeSetBy<T, Natural>
 // A set of ranges whose values are ordered by O. It's made of pieces, which aren't empty, and
 // ascend with a gap between neighbours.
 pub type RangeSetBy<T: Copy, O: Order<T>> { stored: ChunkedList<Stretch<T, O>> }
-  claim if is_total<T, O>() { are_pieces(@stored.items) }
+  claim every pub method {
+    if (old self).is_valid() { @is_valid() }
+  }
+
+// Whether the order is total, no piece is empty, and the pieces ascend with gaps between them.
+//
+// Each call that makes or changes a set claims this. As a claim on the type, or a `proved require`,
+// it would have to be proved again by each importer's release, which can fail at their own types.
+pub spec fn RangeSetBy.is_valid(self) -> Bool { is_total<T, O>() and are_pieces(@stored.items) }
 
 // The cuts of a range that isn't empty. Sets keep these in place of ranges, since Stet can't prove
 // ChunkedList's claims for an item type whose own claim asks an Order, as RangeBy's does.
@@ -48,14 +56,16 @@ RangeSetBy<T: Shown + Copy, O: Order<T>> is Shown {
 }
 
 pub fn RangeSetBy.empty() -> RangeSetBy<T, O> {
+  claim if is_total<T, O>() { result.is_valid() }
   claim result.is_empty()
 
-  set_of_pieces<T, O>([])
+  RangeSetBy { stored: ChunkedList.of(List<Stretch<T, O>>()) }
 }
 
 // The values that are in any of the ranges, which may come in any order. Ranges that overlap or
 // meet become one piece. Of tied ends, the earliest range's is kept.
 pub fn RangeSetBy.of(take ranges: List<RangeBy<T, O>>) -> RangeSetBy<T, O> {
+  claim if is_total<T, O>() { result.is_valid() }
   claim if is_total<T, O>() {
     every cut: Cut<T, O> {
       result.covers(cut) == (old ranges).any(range => range.covers(cut))
@@ -103,25 +113,18 @@ pub fn RangeSetBy.of(take ranges: List<RangeBy<T, O>>) -> RangeSetBy<T, O> {
     given.push(Stretch { lower, upper })
   }
 
-  set_of_pieces(merge(given))
-}
-
-fn set_of_pieces<T: Copy, O: Order<T>>(take pieces: List<Stretch<T, O>>) -> RangeSetBy<T, O> {
-  proved require if is_total<T, O>() { are_pieces(pieces) }
-  claim identical(result.stored.items, old pieces)
-
-  RangeSetBy { stored: ChunkedList.of(pieces) }
+  RangeSetBy { stored: ChunkedList.of(merge(given)) }
 }
 
 // A copy of the pieces, in ascending order.
 pub fn RangeSetBy.pieces(self) -> List<RangeBy<T, O>> {
   claim result.size == @piece_count()
-  claim if is_total<T, O>() {
+  claim if @is_valid() {
     every at, piece in result { @stored.items[at].is_range(piece) }
   }
 
-  claim if is_total<T, O>() { result.all(piece => not piece.is_empty()) }
-  claim if is_total<T, O>() {
+  claim if @is_valid() { result.all(piece => not piece.is_empty()) }
+  claim if @is_valid() {
     every at in 1..result.size { result[at - 1].relation_to(result[at]) == :before }
   }
 
@@ -138,18 +141,18 @@ pub fn RangeSetBy.pieces(self) -> List<RangeBy<T, O>> {
 pub fn RangeSetBy.piece_count(self) -> Int { @stored.size() }
 
 pub fn RangeSetBy.is_empty(self) -> Bool {
-  claim if is_total<T, O>() {
+  claim if @is_valid() {
     result == every cut: Cut<T, O> { not @covers(cut) }
   }
 
-  prove if is_total<T, O>() and @piece_count() > 0 { @covers(@stored.items[0].lower) }
+  prove if @is_valid() and @piece_count() > 0 { @covers(@stored.items[0].lower) }
 
   @piece_count() == 0
 }
 
 // The smallest range that encloses every piece. An empty set's is the empty range.
 pub fn RangeSetBy.span(self) -> RangeBy<T, O> {
-  claim if is_total<T, O>() {
+  claim if @is_valid() {
     every outer: RangeBy<T, O> {
       outer.encloses(result) == @stored.items.all(piece => piece.is_inside(outer))
     }
@@ -160,9 +163,9 @@ pub fn RangeSetBy.span(self) -> RangeBy<T, O> {
 }
 
 pub fn RangeSetBy.contains(self, value: T) -> Bool {
-  claim if is_total<T, O>() { result == @covers(:before(value)) }
+  claim if @is_valid() { result == @covers(:before(value)) }
   claim if @pieces() returns pieces {
-    if is_total<T, O>() { result == pieces.any(piece => piece.contains(value)) }
+    if @is_valid() { result == pieces.any(piece => piece.contains(value)) }
   }
 
   at = @count_below_value(value)
@@ -170,8 +173,8 @@ pub fn RangeSetBy.contains(self, value: T) -> Bool {
 }
 
 pub fn RangeSetBy.piece_containing(self, value: T) -> RangeBy<T, O>? {
-  claim if is_total<T, O>() { (result is none) == not @contains(value) }
-  claim if is_total<T, O>() and result is some(found) {
+  claim if @is_valid() { (result is none) == not @contains(value) }
+  claim if @is_valid() and result is some(found) {
     found.contains(value) and @stored.items.any(piece => piece.is_range(found))
   }
 
@@ -182,14 +185,12 @@ pub fn RangeSetBy.piece_containing(self, value: T) -> RangeBy<T, O>? {
 
 // Whether any piece intersects the range.
 pub fn RangeSetBy.intersects(self, range: RangeBy<T, O>) -> Bool {
-  claim if is_total<T, O>() {
+  claim if @is_valid() {
     result == any cut: Cut<T, O> { range.covers(cut) and @covers(cut) }
   }
 
   at = @count_below(range.lower)
-  prove if is_total<T, O>()
-      and at < @piece_count()
-      and @stored.items[at].lower.is_below(range.upper) {
+  prove if @is_valid() and at < @piece_count() and @stored.items[at].lower.is_below(range.upper) {
     @covers(range.lower.max(@stored.items[at].lower))
       and range.covers(range.lower.max(@stored.items[at].lower))
   }
@@ -199,29 +200,29 @@ pub fn RangeSetBy.intersects(self, range: RangeBy<T, O>) -> Bool {
 
 // Whether no part of the range is outside the set. Every set encloses the empty range.
 pub fn RangeSetBy.encloses(self, range: RangeBy<T, O>) -> Bool {
-  claim if is_total<T, O>() {
+  claim if @is_valid() {
     result == every cut: Cut<T, O> { @covers(cut) or not range.covers(cut) }
   }
 
   if range.is_empty() { return true }
   at = @count_below(range.lower)
-  prove range.covers(range.lower) or not is_total<T, O>()
+  prove range.covers(range.lower) or not @is_valid()
   if at == @piece_count() { return false }
   piece = @stored.item(at)
-  prove if is_total<T, O>() { not @covers(piece.upper) }
+  prove if @is_valid() { not @covers(piece.upper) }
   not range.lower.is_below(piece.lower) and not piece.upper.is_below(range.upper)
 }
 
 // Returns the value itself if it's in the set, and otherwise the value at the next piece's lower
 // end. It fails if that end is open, and doesn't go on to a later piece.
 pub fn RangeSetBy.seek_forward(self, value: T) -> T fails SeekError {
-  claim if is_total<T, O>() and @contains(value) { succeeds and identical(result, value) }
-  claim if is_total<T, O>() {
+  claim if @is_valid() and @contains(value) { succeeds and identical(result, value) }
+  claim if @is_valid() {
     (fails :no_piece) == @stored.items.all(piece => not piece.upper.is_above_value(value))
   }
 
   // From outside the set, it's the next piece's lower end that decides.
-  claim if is_total<T, O>() {
+  claim if @is_valid() {
     every at, next in @stored.items {
       if next.lower.is_above_value(value)
           and (at == 0 or not @stored.items[at - 1].upper.is_above_value(value)) {
@@ -235,7 +236,7 @@ pub fn RangeSetBy.seek_forward(self, value: T) -> T fails SeekError {
   }
 
   // A scan that starts from the answer misses no member, and never goes back.
-  claim if is_total<T, O>() and succeeds {
+  claim if @is_valid() and succeeds {
     @contains(result) and not O.is_before(result, value) and every member: T {
       if @contains(member) {
         O.is_before(member, value) or not O.is_before(member, result)
@@ -253,12 +254,12 @@ pub fn RangeSetBy.seek_forward(self, value: T) -> T fails SeekError {
 
 // The mirror of `seek_forward`, which lands on the previous piece's upper end.
 pub fn RangeSetBy.seek_backward(self, value: T) -> T fails SeekError {
-  claim if is_total<T, O>() and @contains(value) { succeeds and identical(result, value) }
-  claim if is_total<T, O>() {
+  claim if @is_valid() and @contains(value) { succeeds and identical(result, value) }
+  claim if @is_valid() {
     (fails :no_piece) == @stored.items.all(piece => piece.lower.is_above_value(value))
   }
 
-  claim if is_total<T, O>() {
+  claim if @is_valid() {
     every at, previous in @stored.items {
       if not previous.upper.is_above_value(value)
           and (at + 1 == @piece_count() or @stored.items[at + 1].lower.is_above_value(value)) {
@@ -271,7 +272,7 @@ pub fn RangeSetBy.seek_backward(self, value: T) -> T fails SeekError {
     }
   }
 
-  claim if is_total<T, O>() and succeeds {
+  claim if @is_valid() and succeeds {
     @contains(result) and not O.is_before(value, result) and every member: T {
       if @contains(member) {
         O.is_before(value, member) or not O.is_before(result, member)
@@ -289,27 +290,28 @@ pub fn RangeSetBy.seek_backward(self, value: T) -> T fails SeekError {
 
 // The part of the window that the set covers. Of tied ends, the set's is kept.
 pub fn RangeSetBy.covered_part(self, window: RangeBy<T, O>) -> RangeSetBy<T, O> {
-  claim if is_total<T, O>() {
+  claim if @is_valid() { result.is_valid() }
+  claim if @is_valid() {
     every cut: Cut<T, O> { result.covers(cut) == (window.covers(cut) and @covers(cut)) }
   }
 
-  claim if is_total<T, O>() {
+  claim if @is_valid() {
     every value: T {
       result.contains(value) == (window.contains(value) and @contains(value))
     }
   }
 
-  claim if is_total<T, O>() { keeps_ends_of(result.stored.items, @stored.items) }
+  claim if @is_valid() { keeps_ends_of(result.stored.items, @stored.items) }
 
   var pieces = @pieces_intersecting(window)
-  prove if is_total<T, O>() { keeps_ends_of(pieces, @stored.items) }
-  prove if is_total<T, O>() and pieces.size > 0 and pieces[0].lower.is_below(window.lower) {
+  prove if @is_valid() { keeps_ends_of(pieces, @stored.items) }
+  prove if @is_valid() and pieces.size > 0 and pieces[0].lower.is_below(window.lower) {
     every own in @stored.items {
       not coincide(own.lower, window.lower) and not coincide(own.upper, window.lower)
     }
   }
 
-  prove if is_total<T, O>()
+  prove if @is_valid()
       and pieces.size > 0
       and window.upper.is_below(pieces[pieces.size - 1].upper) {
     every own in @stored.items {
@@ -325,45 +327,46 @@ pub fn RangeSetBy.covered_part(self, window: RangeBy<T, O>) -> RangeSetBy<T, O> 
     last.upper = window.upper
   }
 
-  set_of_pieces(pieces)
+  RangeSetBy { stored: ChunkedList.of(pieces) }
 }
 
 // The part of the window that the set doesn't cover. Of tied ends, the window's is kept.
 pub fn RangeSetBy.free_part(self, window: RangeBy<T, O>) -> RangeSetBy<T, O> {
-  claim if is_total<T, O>() {
+  claim if @is_valid() { result.is_valid() }
+  claim if @is_valid() {
     every cut: Cut<T, O> {
       result.covers(cut) == (window.covers(cut) and not @covers(cut))
     }
   }
 
-  claim if is_total<T, O>() {
+  claim if @is_valid() {
     every value: T {
       result.contains(value) == (window.contains(value) and not @contains(value))
     }
   }
 
-  claim if is_total<T, O>() {
+  claim if @is_valid() {
     keeps_end(result.stored.items, window.lower) and keeps_end(result.stored.items, window.upper)
   }
 
-  set_of_pieces(gaps(@pieces_intersecting(window), window))
+  RangeSetBy { stored: ChunkedList.of(gaps(@pieces_intersecting(window), window)) }
 }
 
 // Changes this set, and none of its copies. Of tied ends, this and `remove` keep the set's.
 pub fn RangeSetBy.add(edit self, take range: RangeBy<T, O>) {
-  claim if is_total<T, O>() {
+  claim if (old self).is_valid() {
     every cut: Cut<T, O> {
       @covers(cut) == ((old self).covers(cut) or (old range).covers(cut))
     }
   }
 
-  claim if is_total<T, O>() {
+  claim if (old self).is_valid() {
     every value: T {
       @contains(value) == ((old self).contains(value) or (old range).contains(value))
     }
   }
 
-  claim if is_total<T, O>() { keeps_ends_of(@stored.items, old @stored.items) }
+  claim if (old self).is_valid() { keeps_ends_of(@stored.items, old @stored.items) }
 
   if range.is_empty() { return }
 
@@ -380,23 +383,30 @@ pub fn RangeSetBy.add(edit self, take range: RangeBy<T, O>) {
     if not @stored.item(to - 1).upper.is_below(upper) { upper = @stored.item(to - 1).upper }
   }
 
+  spec pieces = @stored.items
+  spec joined = [Stretch { lower, upper }]
+  prove if @is_valid() {
+    fit_between(pieces, from, to, joined) and keeps_ends_of(joined, pieces)
+  }
+
   @stored.replace(from, to, [Stretch { lower, upper }])
+  proof replacing_keeps_the_rules(pieces, from, to, joined, @stored.items)
 }
 
 pub fn RangeSetBy.remove(edit self, take range: RangeBy<T, O>) {
-  claim if is_total<T, O>() {
+  claim if (old self).is_valid() {
     every cut: Cut<T, O> {
       @covers(cut) == ((old self).covers(cut) and not (old range).covers(cut))
     }
   }
 
-  claim if is_total<T, O>() {
+  claim if (old self).is_valid() {
     every value: T {
       @contains(value) == ((old self).contains(value) and not (old range).contains(value))
     }
   }
 
-  claim if is_total<T, O>() { keeps_ends_of(@stored.items, old @stored.items) }
+  claim if (old self).is_valid() { keeps_ends_of(@stored.items, old @stored.items) }
 
   (from, to) = @intersecting(range)
   if from == to { return }
@@ -405,80 +415,97 @@ pub fn RangeSetBy.remove(edit self, take range: RangeBy<T, O>) {
   (lower, upper) = (@stored.item(from).lower, @stored.item(to - 1).upper)
   if lower.is_below(range.lower) { left.push(Stretch { lower, upper: range.lower }) }
   if range.upper.is_below(upper) { left.push(Stretch { lower: range.upper, upper }) }
+  spec pieces = @stored.items
+  spec parts = left
+  prove if @is_valid() {
+    fit_between(pieces, from, to, parts) and keeps_ends_of(parts, pieces)
+  }
+
   @stored.replace(from, to, left)
+  proof replacing_keeps_the_rules(pieces, from, to, parts, @stored.items)
 }
 
 // The values that aren't in the set.
 pub fn RangeSetBy.complement(self) -> RangeSetBy<T, O> {
-  claim if is_total<T, O>() {
+  claim if @is_valid() { result.is_valid() }
+  claim if @is_valid() {
     every cut: Cut<T, O> {
       result.covers(cut) == (cut is not :above_all and not @covers(cut))
     }
   }
 
-  claim if is_total<T, O>() {
+  claim if @is_valid() {
     every value: T { result.contains(value) == not @contains(value) }
   }
 
-  set_of_pieces(invert(@stored.list()))
+  RangeSetBy { stored: ChunkedList.of(invert(@stored.list())) }
 }
 
 // The values that are in either set. Of tied ends, this and the next two keep the first set's.
 pub fn RangeSetBy.union(self, other: RangeSetBy<T, O>) -> RangeSetBy<T, O> {
-  claim if is_total<T, O>() {
+  spec are_valid = @is_valid() and other.is_valid()
+
+  claim if are_valid { result.is_valid() }
+  claim if are_valid {
     every cut: Cut<T, O> { result.covers(cut) == (@covers(cut) or other.covers(cut)) }
   }
 
-  claim if is_total<T, O>() {
+  claim if are_valid {
     every value: T {
       result.contains(value) == (@contains(value) or other.contains(value))
     }
   }
 
-  claim if is_total<T, O>() { keeps_ends_of(result.stored.items, @stored.items) }
+  claim if are_valid { keeps_ends_of(result.stored.items, @stored.items) }
 
-  set_of_pieces(unite(@stored.list(), other.stored.list()))
+  RangeSetBy { stored: ChunkedList.of(unite(@stored.list(), other.stored.list())) }
 }
 
 // The values that are in both sets.
 pub fn RangeSetBy.intersection(self, other: RangeSetBy<T, O>) -> RangeSetBy<T, O> {
-  claim if is_total<T, O>() {
+  spec are_valid = @is_valid() and other.is_valid()
+
+  claim if are_valid { result.is_valid() }
+  claim if are_valid {
     every cut: Cut<T, O> { result.covers(cut) == (@covers(cut) and other.covers(cut)) }
   }
 
-  claim if is_total<T, O>() {
+  claim if are_valid {
     every value: T {
       result.contains(value) == (@contains(value) and other.contains(value))
     }
   }
 
-  claim if is_total<T, O>() { keeps_ends_of(result.stored.items, @stored.items) }
+  claim if are_valid { keeps_ends_of(result.stored.items, @stored.items) }
 
-  set_of_pieces(without(@stored.list(), invert(other.stored.list())))
+  RangeSetBy { stored: ChunkedList.of(without(@stored.list(), invert(other.stored.list()))) }
 }
 
 // The values that are in this set and not in the other.
 pub fn RangeSetBy.difference(self, other: RangeSetBy<T, O>) -> RangeSetBy<T, O> {
-  claim if is_total<T, O>() {
+  spec are_valid = @is_valid() and other.is_valid()
+
+  claim if are_valid { result.is_valid() }
+  claim if are_valid {
     every cut: Cut<T, O> {
       result.covers(cut) == (@covers(cut) and not other.covers(cut))
     }
   }
 
-  claim if is_total<T, O>() {
+  claim if are_valid {
     every value: T {
       result.contains(value) == (@contains(value) and not other.contains(value))
     }
   }
 
-  claim if is_total<T, O>() { keeps_ends_of(result.stored.items, @stored.items) }
+  claim if are_valid { keeps_ends_of(result.stored.items, @stored.items) }
 
-  set_of_pieces(without(@stored.list(), other.stored.list()))
+  RangeSetBy { stored: ChunkedList.of(without(@stored.list(), other.stored.list())) }
 }
 
 fn RangeSetBy.pieces_intersecting(self, window: RangeBy<T, O>) -> List<Stretch<T, O>> {
-  claim if is_total<T, O>() { are_pieces(result) and all_intersect(result, window) }
-  claim if is_total<T, O>() {
+  claim if @is_valid() { are_pieces(result) and all_intersect(result, window) }
+  claim if @is_valid() {
     every cut: Cut<T, O> {
       if window.covers(cut) { cover(result, cut) == @covers(cut) }
     }
@@ -502,7 +529,7 @@ fn RangeSetBy.pieces_intersecting(self, window: RangeBy<T, O>) -> List<Stretch<T
 // The pieces that intersect the range are from the first index up to but not including the second.
 fn RangeSetBy.intersecting(self, range: RangeBy<T, O>) -> (Int, Int) {
   claim 0 <= result.0 <= result.1 <= @piece_count()
-  claim if is_total<T, O>() {
+  claim if @is_valid() {
     every at, piece in @stored.items {
       (result.0 <= at < result.1)
         == (range.lower.is_below(piece.upper) and piece.lower.is_below(range.upper))
@@ -523,6 +550,25 @@ fn RangeSetBy.count_below(self, cut: Cut<T, O>) -> Int {
 
 fn RangeSetBy.count_below_value(self, value: T) -> Int {
   @stored.partition_point(piece => not piece.upper.is_above_value(value))
+}
+
+proof fn replacing_keeps_the_rules<T: Copy, O: Order<T>>(
+  pieces: [Stretch<T, O>],
+  from: Int,
+  to: Int,
+  new: [Stretch<T, O>],
+  after: [Stretch<T, O>],
+) {
+  require 0 <= from <= to <= pieces.size, identical(after, pieces[..from] + new + pieces[to..])
+  claim if is_total<T, O>() and are_pieces(pieces) and fit_between(pieces, from, to, new) {
+    are_pieces(after)
+  }
+
+  claim if is_total<T, O>() and are_pieces(pieces) and keeps_ends_of(new, pieces) {
+    keeps_ends_of(after, pieces)
+  }
+
+  prove if is_total<T, O>() and are_pieces(pieces) { keeps_ends_of(pieces, pieces) }
 }
 
 // The claims above are written in these terms, and in those of sweeps.stet.
@@ -551,6 +597,21 @@ spec fn is_earliest_upper<T: Copy, O: Order<T>>(ranges: [RangeBy<T, O>], cut: Cu
   every at, range in ranges {
     if coincide(range.upper, cut) {
       identical(range.upper, cut) or any earlier in 0..at { coincide(ranges[earlier].upper, cut) }
+    }
+  }
+}
+
+// Whether new pieces could replace those from `from` up to `to`, with a gap on each side.
+spec fn fit_between<T: Copy, O: Order<T>>(
+  pieces: [Stretch<T, O>],
+  from: Int,
+  to: Int,
+  new: [Stretch<T, O>],
+) -> Bool {
+  are_pieces(new) and every piece in new {
+    every at, other in pieces {
+      (at >= from or other.upper.is_below(piece.lower))
+        and (at < to or piece.upper.is_below(other.lower))
     }
   }
 }
