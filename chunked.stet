@@ -28,6 +28,7 @@ pub fn ChunkedList.of(take items: List<Item>) -> ChunkedList<Item> {
   spec all = items
   var chunks = List<Chunk<Item>>()
   for at, item in take items {
+    // The chunks so far stand for the items so far.
     invariant are_chunks_of(chunks, all[..at])
     invariant every chunk in chunks { chunk.items.size <= chunk_capacity }
 
@@ -87,8 +88,10 @@ pub fn ChunkedList.replace(edit self, from: Int, to: Int, take items: List<Item>
 
   @remove_range(from, to)
   for offset, item in take items {
+    // The new items that are done lie where the old ones were.
     invariant identical(@items, (old @items)[..from] + (old items)[..offset] + (old @items)[to..])
 
+    // This is why the index can't overflow.
     proof end_is_bounded(@chunks, @items, @chunks.size - 1)
     @insert(from + offset, item)
   }
@@ -122,6 +125,7 @@ fn ChunkedList.remove_range(edit self, from: Int, to: Int) {
 
   var end = to
   while from < end {
+    // The items from `end` up to `to` are gone, a chunk's share at a time.
     invariant from <= end <= to
     invariant identical(@items, (old @items)[..end] + (old @items)[to..])
     decreases end - from

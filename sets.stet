@@ -567,8 +567,6 @@ proof fn replacing_keeps_the_rules<T: Copy, O: Order<T>>(
   claim if is_total<T, O>() and are_pieces(pieces) and keeps_ends_of(new, pieces) {
     keeps_ends_of(after, pieces)
   }
-
-  prove if is_total<T, O>() and are_pieces(pieces) { keeps_ends_of(pieces, pieces) }
 }
 
 // The claims above are written in these terms, and in those of sweeps.stet.

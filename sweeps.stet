@@ -25,20 +25,13 @@ fn merge<T: Copy, O: Order<T>>(take ranges: List<Stretch<T, O>>) -> List<Stretch
     given.push(Given { range, position })
   }
 
-  spec unsorted = given
-
   // The sort is stable, so the earliest of tied lower ends comes first.
   given.sort_with((a, b) => a.range.lower.is_below(b.range.lower))
-  prove every each in given {
-    0 <= each.position < (old ranges).size and identical(each.range, (old ranges)[each.position])
-  }
 
   prove every at in 0..(old ranges).size {
     any each in given {
       each.position == at and identical(each.range, (old ranges)[at])
     }
-  } by {
-    prove unsorted[at].position == at
   }
 
   merge_sorted(given)
