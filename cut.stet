@@ -60,3 +60,14 @@ pub fn Cut.min(self, other: Cut<T, O>) -> Cut<T, O> {
 pub fn Cut.max(self, other: Cut<T, O>) -> Cut<T, O> {
   if @is_below(other) { other } else { self }
 }
+
+// The cut on the same side of `f` of its value. A cut that has no value stays as it is.
+pub fn Cut.convert<T, O, U: Copy, P: Order<U>, E>(self, f: fn(T) -> U fails E) -> Cut<U, P>
+    fails E {
+  match self {
+    :below_all => :below_all
+    :before(value) => :before(f(value))
+    :after(value) => :after(f(value))
+    :above_all => :above_all
+  }
+}

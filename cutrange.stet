@@ -335,6 +335,21 @@ pub fn RangeBy.relation_to(self, other: RangeBy<T, O>) -> Relation? {
   relation.of_intersecting(@lower.side_of(other.lower), @upper.side_of(other.upper))
 }
 
+// The same range in other terms, ordered by `<` whatever this one's order is. Each bounded end gets
+// `f` of its value, and stays open or closed. If the new ends leave no room, the range is empty.
+pub fn RangeBy.convert<T, O, U: Ordered + Copy, E>(self, f: fn(T) -> U fails E) -> Range<U>
+    fails E {
+  @convert_by<U, Natural>(f)
+}
+
+// The same, into the order P, as in `range.convert_by<Int, Descending>(n => -n)`.
+pub fn RangeBy.convert_by<T, O, U: Copy, P: Order<U>, E>(
+  self,
+  f: fn(T) -> U fails E,
+) -> RangeBy<U, P> fails E {
+  between(@lower.convert(f), @upper.convert(f))
+}
+
 // Prints as [1, 5), (-inf, 5] or empty.
 RangeBy<T: Shown + Copy, O: Order<T>> is Shown {
   fn text(self) -> Text {

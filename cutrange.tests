@@ -86,3 +86,7 @@ expect Ints.point(2).relation_to(Ints.closed(2, 3)) == :starts
 expect Ints.point(2).relation_to(Ints.open(2, 3)) == :meets
 expect Ints.point(2).relation_to(Ints.point(2)) == :equals
 expect Ints.empty().relation_to(Ints.empty()) is none
+
+test "converting keeps each end's kind, and only asks about the bounded ones" {
+  integers().compare_converting()
+}

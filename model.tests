@@ -37,6 +37,15 @@ pub fn Sample.members(self) -> List<Int> {
   })
 }
 
+// The places of the bounded ends, lower first. An empty range has no ends.
+pub fn Sample.bounded_ends(self) -> List<Int> {
+  if @members().is_empty() { return [] }
+  [@lower, @upper].filter_map(end => match end {
+    :closed(place) | :open(place) => some(place)
+    :unbounded => none
+  })
+}
+
 // Splits a list of members wherever a probe is missing.
 pub fn runs(members: [Int]) -> List<List<Int>> {
   var found = List<List<Int>>()

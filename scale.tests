@@ -52,6 +52,7 @@ pub fn Scale.compare_everything(self) {
   @compare_subtractions()
   @compare_clamping()
   @compare_relations()
+  @compare_converting()
 }
 
 pub fn Scale.compare_members(self) {
@@ -155,6 +156,33 @@ pub fn Scale.compare_relations(self) {
   }
 
   expect seen.size == 13
+}
+
+// A value's place, found without asking the order.
+fn Scale.probe_of(self, value: T) -> Int {
+  at = @groups.find_where(group => group.any(member => is_same(member, value)))
+    else panic("each end is one of the scale's values")
+
+  probes[at]
+}
+
+pub fn Scale.compare_converting(self) {
+  for sample in samples() {
+    range = @first(sample)
+    expect range.convert_by<T, O>(value => value) == range
+
+    // The ends go to the model's own numbers, and from there back to the scale's values.
+    var asked = List<Int>()
+    numbers = range.convert(value => {
+      asked.push(@probe_of(value))
+      @probe_of(value)
+    })
+
+    expect asked == sample.bounded_ends()
+    expect probes.filter(probe => numbers.contains(probe)) == sample.members()
+    expect numbers.convert_by<T, O>(place => @value(place, :other)) == @second(sample)
+    expect range == @first(sample)
+  }
 }
 
 // Sets are too many to compare at each of the dates' scales, so `compare_everything` leaves them
