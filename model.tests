@@ -46,6 +46,29 @@ pub fn Sample.bounded_ends(self) -> List<Int> {
   })
 }
 
+// Every function from places to places.
+pub fn moves() -> List<Map<Int, Int>> {
+  var found: List<List<(Int, Int)>> = [[]]
+  for from in places {
+    found = found.flat_map(pairs => places.map(to => pairs + [(from, to)]))
+  }
+
+  found.map(pairs => Map.of_pairs(pairs))
+}
+
+// The sample with the same kinds of end, at the places that its own are moved to.
+pub fn Sample.moved(self, move: Map<Int, Int>) -> Sample {
+  Sample { lower: moved_end(@lower, move), upper: moved_end(@upper, move) }
+}
+
+fn moved_end(end: End<Int>, move: Map<Int, Int>) -> End<Int> {
+  match end {
+    :closed(place) => :closed(move[place])
+    :open(place) => :open(move[place])
+    :unbounded => :unbounded
+  }
+}
+
 // Splits a list of members wherever a probe is missing.
 pub fn runs(members: [Int]) -> List<List<Int>> {
   var found = List<List<Int>>()

@@ -1,7 +1,7 @@
 // Compares ranges and sets of any type, in any order, with the model.
 
 import ./cutrange { End, Order, RangeBy, RangeSetBy, Relation, SeekError }
-import ./model { Sample, are_related, probes, runs, sample_of, samples, subsets }
+import ./model { Sample, are_related, moves, probes, runs, sample_of, samples, subsets }
 
 // The values that stand for the model's probes, from least to greatest. Each group is of values
 // that are tied. What's expected comes from their places here, and never from asking the order.
@@ -195,6 +195,7 @@ pub fn Scale.compare_sets(self) {
   @compare_windows()
   @compare_changes()
   @compare_complements()
+  @compare_converting_sets()
 }
 
 // Each operand takes its own value from a group, so the ends of an answer show where they came
@@ -339,6 +340,48 @@ fn Scale.compare_complements(self) {
   for members in subsets() {
     others = probes.filter(probe => not members.has(probe))
     @expect_pieces(@set(members, 0).complement(), others, [members])
+  }
+}
+
+fn Scale.compare_converting_sets(self) {
+  for members in subsets() {
+    set = @set(members, 0)
+    @expect_pieces(set.convert_by<T, O>(value => value), members, [members])
+
+    var asked = List<Int>()
+    numbers = set.convert(value => {
+      asked.push(@probe_of(value))
+      @probe_of(value)
+    })
+
+    expect asked == runs(members).flat_map(run => sample_of(run).bounded_ends())
+    expect probes.filter(probe => numbers.contains(probe)) == members
+    @expect_pieces(set, members, [members])
+  }
+}
+
+// There are 256 ways to move the four places among themselves, and most don't keep their order.
+// Each piece takes its own values from the groups, so the answer's ends show where they came from.
+pub fn Scale.compare_moving_sets(self) {
+  for members in subsets() {
+    set = @set(members, 0)
+    pieces = runs(members).map(run => sample_of(run))
+    var roles = List<Role>()
+    for at, piece in pieces {
+      roles.grow_by(piece.bounded_ends().size, Role.all[at % Role.all.size])
+    }
+
+    for move in moves() {
+      var calls = 0
+      moved = set.convert_by<T, O>(value => {
+        calls += 1
+        @value(move[@probe_of(value)], roles[calls - 1])
+      })
+
+      operands = pieces.map(piece => piece.moved(move).members())
+      in_any = probes.filter(probe => operands.any(piece => piece.has(probe)))
+      @expect_pieces(moved, in_any, operands)
+    }
   }
 }
 

@@ -503,6 +503,28 @@ pub fn RangeSetBy.difference(self, other: RangeSetBy<T, O>) -> RangeSetBy<T, O> 
   RangeSetBy { stored: ChunkedList.of(without(@stored.list(), other.stored.list())) }
 }
 
+// The set that the pieces make once each is converted, ordered by `<` whatever this set's order is.
+// Unless `f` keeps the ends apart and in order, pieces may vanish, join or change places.
+pub fn RangeSetBy.convert<T, O, U: Ordered + Copy, E>(self, f: fn(T) -> U fails E) -> RangeSet<U>
+    fails E {
+  @convert_by<U, Natural>(f)
+}
+
+// The same, into the order P, as in `set.convert_by<Int, Descending>(n => -n)`.
+pub fn RangeSetBy.convert_by<T, O, U: Copy, P: Order<U>, E>(
+  self,
+  f: fn(T) -> U fails E,
+) -> RangeSetBy<U, P> fails E {
+  // The pieces are read where they are, and not copied, since a new end may borrow from an old one.
+  var ranges = List<RangeBy<U, P>>()
+  for at in 0..@piece_count() {
+    piece = @stored.item(at)
+    ranges.push(between(piece.lower.convert(f), piece.upper.convert(f)))
+  }
+
+  RangeSetBy<U, P>.of(ranges)
+}
+
 fn RangeSetBy.pieces_intersecting(self, window: RangeBy<T, O>) -> List<Stretch<T, O>> {
   claim if @is_valid() { are_pieces(result) and all_intersect(result, window) }
   claim if @is_valid() {

@@ -52,6 +52,11 @@ test "every two sets combine as in the model, and keep the first one's tied ends
   names_with_ties().compare_combining_sets()
 }
 
+test "every set converts as in the model, wherever the function moves its ends" {
+  set_time_limit(120s)
+  names_with_ties().compare_moving_sets()
+}
+
 test "a set of any ranges keeps the earliest of their tied ends" (picks: List<u8>) {
   all = samples()
   names_with_ties().compare_made_set(picks.map(pick => all[pick % all.size]))

@@ -1,8 +1,10 @@
 // Examples of converting, as an importer does it.
 
-import cutrange { End, Order, Range, RangeBy }
+import cutrange { End, Order, Range, RangeBy, RangeSet }
+import time { Date }
 
 type Ints = Range<Int>
+type IntSet = RangeSet<Int>
 type Descending {}
 
 Descending is Order<Int> {
@@ -63,4 +65,112 @@ test "a shifted range holds just the shifted values" (lower: End<i8>, upper: End
   range = Range<i8>.new(lower, upper)
   shifted = range.convert(n => Int(n) + amount)
   for n in -128..128 { expect shifted.contains(n + amount) == range.contains(i8(n)) }
+}
+
+fn hours() -> IntSet {
+  IntSet.of([Ints.closed_open(9, 12), Ints.closed_open(13, 14), Ints.at_least(16)])
+}
+
+test "a set of hours converts to minutes and back, and stays as it was" {
+  original = hours()
+  minutes = original.convert(n => n * 60)
+  expect "{minutes}" == `{[540, 720), [780, 840), [960, +inf)}`
+  expect "{original}" == `{[9, 12), [13, 14), [16, +inf)}`
+  expect minutes.convert(n => n / 60) == original
+}
+
+test "a converted set is a set like any other" {
+  original = hours()
+  var minutes = original.convert(n => n * 60)
+  expect "{minutes.free_part(Ints.closed_open(480, 1020))}"
+    == `{[480, 540), [720, 780), [840, 960)}`
+  minutes.add(Ints.closed_open(720, 780))
+  expect "{minutes}" == `{[540, 840), [960, +inf)}`
+  expect original == hours()
+}
+
+test "a set with no bounded end stays as it is, and the function isn't called" {
+  set = each(IntSet.empty(), IntSet.of([Ints.all()]))
+  var calls = 0
+  converted = set.convert(n => {
+    calls += 1
+    n + 5
+  })
+
+  expect converted == set and calls == 0
+}
+
+test "day numbers convert to dates" {
+  first = Date { year: 2027, month: 6, day: 1 }
+  days = IntSet.of([Ints.closed_open(0, 3), Ints.closed_open(29, 32)])
+  dates: RangeSet<Date> = days.convert(day => Date.from_day_number(first.day_number() + day))
+  expect "{dates}" == `{[2027-06-01, 2027-06-04), [2027-06-30, 2027-07-03)}`
+}
+
+test "keys get a table's prefix" {
+  names = RangeSet<Text>.of([
+    Range<Text>.closed_open("ann", "bob"),
+    Range<Text>.open_closed("eve", "fay"),
+  ])
+  keys = names.convert(name => "user/{name}")
+  expect "{keys}" == `{[user/ann, user/bob), (user/eve, user/fay]}`
+  expect keys.contains("user/ann") and not keys.contains("ann")
+}
+
+test "a set converts into a user's order, and back into the default one" {
+  set = IntSet.of([Ints.closed_open(1, 3), Ints.open_closed(5, 7)])
+  countdowns = set.convert_by<Int, Descending>(n => -n)
+  expect "{countdowns}" == `{[-1, -3), (-5, -7]}` and countdowns.seek_forward(0) == -1
+  expect countdowns.convert(n => -n) == set
+}
+
+test "converted pieces vanish if they leave no room, and join if they meet or overlap" {
+  minutes = IntSet.of([
+    Ints.closed_open(10, 50),
+    Ints.closed_open(60, 130),
+    Ints.closed_open(170, 190),
+    Ints.closed(300, 370),
+    Ints.closed(400, 430),
+  ])
+
+  expect "{minutes.convert(n => n / 60)}" == `{[1, 3), [5, 7]}`
+}
+
+test "converted pieces ascend, even if the function moves one past another" {
+  set = IntSet.of([Ints.closed_open(9, 12), Ints.closed_open(20, 22)])
+  moved = set.convert(hour => (hour + 6) % 24)
+  expect "{moved}" == `{[2, 4), [15, 18)}` and moved.contains(3) and moved.contains(15)
+}
+
+test "a piece whose ends the function reverses is lost" {
+  set = IntSet.of([Ints.closed_open(9, 12), Ints.closed_open(16, 20)])
+  expect "{set.convert(hour => (hour + 6) % 24)}" == `{[15, 18)}`
+}
+
+test "converting a set stops at the function's failure, and passes it on" {
+  var asked = List<Int>()
+  expect hours().convert(n => {
+    asked.push(n)
+    if n == 13 { fail Overflow { value: n } }
+    n
+  }) fails Overflow { value: 13 }
+
+  expect asked == [9, 12, 13]
+}
+
+test "a set converts from borrowed ends, and to them" {
+  line = "apple melon"
+  fruit = RangeSet<Str>.of([Range<Str>.closed_open(line[..5], line[6..])])
+  keys = fruit.convert(name => "fruit/{name}")
+  expect "{keys}" == `{[fruit/apple, fruit/melon)}`
+  expect "{fruit.convert(name => name[..1])}" == `{[a, m)}`
+  expect keys.convert(key => key[6..]) == fruit
+  expect "{IntSet.of([Ints.closed(0, 6)]).convert(at => line[at..at + 5])}" == `{[apple, melon]}`
+}
+
+test "a shifted set holds just the shifted values" (ends: List<(End<i8>, End<i8>)>, amount: i32) {
+  set = RangeSet<i8>.of(ends.map(((lower, upper)) => Range<i8>.new(lower, upper)))
+  shifted = set.convert(n => Int(n) + amount)
+  expect shifted.piece_count() == set.piece_count()
+  for n in -128..128 { expect shifted.contains(n + amount) == set.contains(i8(n)) }
 }

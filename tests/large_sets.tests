@@ -75,6 +75,7 @@ fn call_everything<O: Order<Int>>() {
 
   _ = (set.union(made), set.intersection(made), set.difference(made), set.complement())
   _ = ("{set}", set == made)
+  _ = (set.convert(n => -n), set.convert_by<Int, O>(n => n / 2))
   expect set.pieces().size == set.piece_count()
 }
 
