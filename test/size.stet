@@ -36,6 +36,13 @@ fn a_million_windows() {
   }
 }
 
+fn a_million_shifted_pieces() {
+  set = RangeSet<Int>.of(List.filled_by(million, i => Range<Int>.closed_open(2 * i, 2 * i + 1)))
+  shifted = set.convert(n => n + 1)
+  check(shifted.piece_count() == million, "the shifted count")
+  check(shifted.span() == Range<Int>.closed_open(1, 2 * million), "the shifted span")
+}
+
 // `key` has to keep the order of the numbers.
 fn run_with_keys<T: Ordered + Copy + Owned>(name: Str, key: fn(Int) -> T) {
   firsts = shuffled(million, 2).map(i => Range<T>.closed_open(key(8 * i), key(8 * i + 2)))
@@ -55,6 +62,15 @@ fn run_with_keys<T: Ordered + Copy + Owned>(name: Str, key: fn(Int) -> T) {
     5s,
     () => check(a.difference(b).piece_count() == million, "a difference"),
   )
+
+  numbers = RangeSet<Int>.of(List.filled_by(million, i => Range<Int>.closed_open(8 * i, 8 * i + 2)))
+  timed("{name}: converting", 5s, () => check(numbers.convert(key) == a, "converting"))
+
+  // This moves each piece to a random place, so that they all have to be sorted again.
+  places = shuffled(million, 6)
+  timed("{name}: converting out of order", 5s, () => {
+    check(numbers.convert(n => key(8 * places[n / 8] + n % 8)) == a, "converting out of order")
+  })
 
   timed("{name}: questions", 5s, () => {
     for i in shuffled(100_000, 4).map(i => i * 80) {
@@ -93,6 +109,7 @@ fn add_and_remove<T: Ordered + Copy + Owned>(name: Str, edit set: RangeSet<T>, r
 
 fn main() {
   timed("a million ranges and their windows", 10s, a_million_windows)
+  timed("a million pieces, shifted", 10s, a_million_shifted_pieces)
   run_with_keys("integers", n => n)
   run_with_keys("versioned keys", n => (copy "user/{(n / 4).zero_pad(12)}".bytes, u64(n % 4)))
 }
