@@ -70,6 +70,26 @@ pub fn ChunkedList.list(self) -> List<Item> {
   items
 }
 
+// `f` of each item, in order. The items aren't copied, so a result may borrow from one.
+pub fn ChunkedList.map<Item, U, E>(self, f: fn(Item) -> U fails E) -> List<U> fails E {
+  claim if succeeds { result.size == @items.size }
+  claim if succeeds {
+    every at, item in @items { f(item) returns made and identical(result[at], made) }
+  }
+
+  var results = List<U>()
+  for index, chunk in @chunks {
+    invariant results.size == if index == 0 { 0 } else { @chunks[index - 1].end() }
+    invariant every at in 0..results.size {
+      f(@items[at]) returns made and identical(results[at], made)
+    }
+
+    results.append(chunk.items.map(f))
+  }
+
+  results
+}
+
 // How many items pass the test, if those all come before the rest. It's a binary search.
 pub fn ChunkedList.partition_point(self, passes: pure fn(Item) -> Bool) -> Int {
   claim 0 <= result <= @items.size

@@ -1,6 +1,7 @@
 fn expect_same(chunked: ChunkedList<Int>, plain: [Int]) {
   expect chunked.list() == plain and chunked.size() == plain.size
   for at, item in plain { expect chunked.item(at) == item }
+  expect chunked.map(item => -item) == plain.map(item => -item)
   expect chunked.chunks.all(chunk => 1 <= chunk.items.size <= chunk_capacity)
 }
 

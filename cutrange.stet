@@ -347,6 +347,11 @@ pub fn RangeBy.convert_by<T, O, U: Copy, P: Order<U>, E>(
   self,
   f: fn(T) -> U fails E,
 ) -> RangeBy<U, P> fails E {
+  claim if @is_empty() { succeeds and result.is_empty() }
+  claim if succeeds and @ends() is some((lower, upper)) {
+    identical(result, RangeBy<U, P>.new(converted(lower, f), converted(upper, f)))
+  }
+
   between(@lower.convert(f), @upper.convert(f))
 }
 
@@ -422,6 +427,14 @@ spec fn leave_no_room<T: Copy, O: Order<T>>(lower: End<T>, upper: End<T>) -> Boo
 spec fn keeps_tied_ends<T: Copy, O: Order<T>>(range: RangeBy<T, O>, first: RangeBy<T, O>) -> Bool {
   (identical(range.lower, first.lower) or not coincide(range.lower, first.lower))
     and (identical(range.upper, first.upper) or not coincide(range.upper, first.upper))
+}
+
+spec fn converted<T: Copy, U: Copy, E>(end: End<T>, f: fn(T) -> U fails E) -> End<U> fails E {
+  match end {
+    :closed(value) => :closed(f(value))
+    :open(value) => :open(f(value))
+    :unbounded => :unbounded
+  }
 }
 
 // Allen's definitions, with cuts as the endpoints.

@@ -82,6 +82,19 @@ fn every_call_ends<T: Copy, O: Order<T>>(
   _ = set.difference(other)
 }
 
+// The same, for converting, by any function that may or may not fail.
+pub fn convert_anything<T: Copy, O: Order<T>, U: Ordered + Copy, V: Copy, P: Order<V>, E>(
+  range: RangeBy<T, O>,
+  set: RangeSetBy<T, O>,
+  to_ordered: fn(T) -> U fails E,
+  to_any: fn(T) -> V fails E,
+) fails E {
+  _ = range.convert(to_ordered)
+  _ = range.convert_by<V, P>(to_any)
+  _ = set.convert(to_ordered)
+  _ = set.convert_by<V, P>(to_any)
+}
+
 pub fn compare_and_print_sets<T: Copy + Equal + Shown, O: Order<T>>(
   a: RangeSetBy<T, O>,
   b: RangeSetBy<T, O>,

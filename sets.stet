@@ -507,6 +507,8 @@ pub fn RangeSetBy.difference(self, other: RangeSetBy<T, O>) -> RangeSetBy<T, O> 
 // Unless `f` keeps the ends apart and in order, pieces may vanish, join or change places.
 pub fn RangeSetBy.convert<T, O, U: Ordered + Copy, E>(self, f: fn(T) -> U fails E) -> RangeSet<U>
     fails E {
+  claim if is_total<U, Natural>() and succeeds { result.is_valid() }
+
   @convert_by<U, Natural>(f)
 }
 
@@ -515,14 +517,16 @@ pub fn RangeSetBy.convert_by<T, O, U: Copy, P: Order<U>, E>(
   self,
   f: fn(T) -> U fails E,
 ) -> RangeSetBy<U, P> fails E {
-  // The pieces are read where they are, and not copied, since a new end may borrow from an old one.
-  var ranges = List<RangeBy<U, P>>()
-  for at in 0..@piece_count() {
-    piece = @stored.item(at)
-    ranges.push(between(piece.lower.convert(f), piece.upper.convert(f)))
+  claim if is_total<U, P>() and succeeds { result.is_valid() }
+  claim if @is_valid() and is_total<U, P>() and succeeds {
+    every cut: Cut<U, P> {
+      result.covers(cut)
+        == any piece in @stored.items { piece.range().convert_by<U, P>(f).covers(cut) }
+    }
   }
 
-  RangeSetBy<U, P>.of(ranges)
+  // Going through `pieces()` would make a copy, which a new end such as a Str couldn't borrow from.
+  RangeSetBy<U, P>.of(@stored.map(piece => between(piece.lower.convert(f), piece.upper.convert(f))))
 }
 
 fn RangeSetBy.pieces_intersecting(self, window: RangeBy<T, O>) -> List<Stretch<T, O>> {

@@ -36,9 +36,15 @@ fn a_million_windows() {
   }
 }
 
+// The package's `must not panic` covers the functions that this script converts by, though it
+// doesn't cover an importer's.
+fn checked_sum(a: Int, b: Int) -> Int {
+  a.checked_add(b) else fail Failure { reason: "wrong: a sum overflows" }
+}
+
 fn a_million_shifted_pieces() {
   set = RangeSet<Int>.of(List.filled_by(million, i => Range<Int>.closed_open(2 * i, 2 * i + 1)))
-  shifted = set.convert(n => n + 1)
+  shifted = set.convert(n => checked_sum(n, 1))
   check(shifted.piece_count() == million, "the shifted count")
   check(shifted.span() == Range<Int>.closed_open(1, 2 * million), "the shifted span")
 }
@@ -67,9 +73,14 @@ fn run_with_keys<T: Ordered + Copy + Owned>(name: Str, key: fn(Int) -> T) {
   timed("{name}: converting", 5s, () => check(numbers.convert(key) == a, "converting"))
 
   // This moves each piece to a random place, so that they all have to be sorted again.
-  places = shuffled(million, 6)
+  starts = shuffled(million, 6).map(i => 8 * i)
   timed("{name}: converting out of order", 5s, () => {
-    check(numbers.convert(n => key(8 * places[n / 8] + n % 8)) == a, "converting out of order")
+    moved = numbers.convert(n => {
+      start = starts.get(n / 8) else fail Failure { reason: "wrong: {n} isn't an end" }
+      key(checked_sum(start, n % 8))
+    })
+
+    check(moved == a, "converting out of order")
   })
 
   timed("{name}: questions", 5s, () => {
@@ -111,5 +122,8 @@ fn main() {
   timed("a million ranges and their windows", 10s, a_million_windows)
   timed("a million pieces, shifted", 10s, a_million_shifted_pieces)
   run_with_keys("integers", n => n)
-  run_with_keys("versioned keys", n => (copy "user/{(n / 4).zero_pad(12)}".bytes, u64(n % 4)))
+  run_with_keys(
+    "versioned keys",
+    n => (copy "user/{(n / 4).zero_pad(12)}".bytes, u64(n.floor_mod(4))),
+  )
 }
