@@ -131,6 +131,27 @@ fn swapping_gives_the_converse<T: Copy, O: Order<T>>(a: RangeBy<T, O>, b: RangeB
   b.relation_to(a) == a.relation_to(b)?.converse
 }
 
+pub fn convert_by_identity<T: Copy, O: Order<T>>(range: RangeBy<T, O>, set: RangeSetBy<T, O>) {
+  _ = identity_keeps_a_range(range)
+  _ = identity_keeps_a_set(set)
+}
+
+// These ask for the very same ends, and not just tied ones, so they cover a NaN too.
+fn identity_keeps_a_range<T: Copy, O: Order<T>>(range: RangeBy<T, O>) -> ProofOnly<Bool> {
+  claim result
+
+  converted = range.convert_by<T, O>(value => value)
+  proof_only(identical(converted, range))
+}
+
+fn identity_keeps_a_set<T: Copy, O: Order<T>>(set: RangeSetBy<T, O>) -> ProofOnly<Bool> {
+  claim if set.is_valid() { result }
+
+  converted = set.convert_by<T, O>(value => value)
+  (before, after) = (set.pieces(), converted.pieces())
+  proof_only(identical(after, before))
+}
+
 // Most claims are only about total orders. These show that the usual orders are among them.
 pub proof fn natural_orders_are_total() {
   claim is_total<Int, Natural>()
@@ -275,4 +296,23 @@ pub fn is_offered(stays: [(Date, Date)], from: Date, until: Date, night: Date) -
 
   booked = RangeSet<Date>.of(stays.map(stay => Range<Date>.closed_open(stay.0, stay.1)))
   booked.free_part(Range<Date>.closed_open(from, until)).contains(night)
+}
+
+pub type Overflow {}
+
+fn shift(value: Int, amount: Int) -> Int fails Overflow {
+  value.checked_add(amount) else fail Overflow {}
+}
+
+// Shifting never gains or loses a value. These fail if an end or the value would overflow.
+pub fn shifted_range_contains(range: Range<Int>, amount: Int, value: Int) -> Bool fails Overflow {
+  claim if succeeds { result == range.contains(value) }
+
+  range.convert(end => shift(end, amount)).contains(shift(value, amount))
+}
+
+pub fn shifted_set_contains(set: RangeSet<Int>, amount: Int, value: Int) -> Bool fails Overflow {
+  claim if set.is_valid() and succeeds { result == set.contains(value) }
+
+  set.convert(end => shift(end, amount)).contains(shift(value, amount))
 }

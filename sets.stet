@@ -525,8 +525,23 @@ pub fn RangeSetBy.convert_by<T, O, U: Copy, P: Order<U>, E>(
     }
   }
 
+  // If the converted pieces still ascend with gaps, they're the new set's pieces, one for one.
+  claim if @is_valid() and is_total<U, P>() and succeeds {
+    if @stored.items.map(piece => piece.range().convert_by<U, P>(f)) returns expected {
+      if are_apart(expected) { are_ranges(result.stored.items, expected) }
+    }
+  }
+
   // Going through `pieces()` would make a copy, which a new end such as a Str couldn't borrow from.
-  RangeSetBy<U, P>.of(@stored.map(piece => between(piece.lower.convert(f), piece.upper.convert(f))))
+  ranges: List<RangeBy<U, P>> =
+    @stored.map(piece => between(piece.lower.convert(f), piece.upper.convert(f)))
+  spec converted = ranges
+  set = RangeSetBy<U, P>.of(ranges)
+  proof if is_total<U, P>() and are_apart(converted) {
+    apart_ranges_stay(converted, set.stored.items, converted.size + 1)
+  }
+
+  set
 }
 
 fn RangeSetBy.pieces_intersecting(self, window: RangeBy<T, O>) -> List<Stretch<T, O>> {
@@ -595,6 +610,44 @@ proof fn replacing_keeps_the_rules<T: Copy, O: Order<T>>(
   }
 }
 
+// There's only one way to cover some cuts with pieces, so the first `count` are the ranges' own.
+proof fn apart_ranges_stay<T: Copy, O: Order<T>>(
+  ranges: [RangeBy<T, O>],
+  pieces: [Stretch<T, O>],
+  count: Int,
+) {
+  require is_total<T, O>(), are_apart(ranges), are_pieces(pieces), count >= 0
+  require every cut: Cut<T, O> {
+    cover(pieces, cut) == any range in ranges { range.covers(cut) }
+  }
+
+  require every piece in pieces {
+    is_earliest_lower(ranges, piece.lower) and is_earliest_upper(ranges, piece.upper)
+  }
+
+  decreases count
+  claim min(count, pieces.size) == min(count, ranges.size)
+  claim every at in 0..min(count, pieces.size) { pieces[at].is_range(ranges[at]) }
+
+  if count > 0 {
+    at = count - 1
+    apart_ranges_stay(ranges, pieces, at)
+    prove if at < ranges.size {
+      ranges[at].covers(ranges[at].lower)
+        and cover(pieces, ranges[at].lower)
+        and not cover(pieces, ranges[at].upper)
+    }
+
+    prove if at < pieces.size {
+      cover(pieces, pieces[at].lower) and not cover(pieces, pieces[at].upper)
+    }
+
+    prove (at < ranges.size) == (at < pieces.size)
+    prove if at < pieces.size { coincide(pieces[at].lower, ranges[at].lower) }
+    prove if at < pieces.size { coincide(pieces[at].upper, ranges[at].upper) }
+  }
+}
+
 // The claims above are written in these terms, and in those of sweeps.stet.
 
 spec fn RangeSetBy.covers(self, cut: Cut<T, O>) -> Bool { cover(@stored.items, cut) }
@@ -605,6 +658,17 @@ spec fn Stretch.is_range(self, range: RangeBy<T, O>) -> Bool {
 
 spec fn Stretch.is_inside(self, range: RangeBy<T, O>) -> Bool {
   not @lower.is_below(range.lower) and not range.upper.is_below(@upper)
+}
+
+// What `are_pieces` says, of ranges.
+spec fn are_apart<T: Copy, O: Order<T>>(ranges: [RangeBy<T, O>]) -> Bool {
+  (every range in ranges { range.lower.is_below(range.upper) }) and every later in 0..ranges.size {
+    every earlier in 0..later { ranges[earlier].upper.is_below(ranges[later].lower) }
+  }
+}
+
+spec fn are_ranges<T: Copy, O: Order<T>>(pieces: [Stretch<T, O>], ranges: [RangeBy<T, O>]) -> Bool {
+  pieces.size == ranges.size and every at, piece in pieces { piece.is_range(ranges[at]) }
 }
 
 // If any ranges start at the same place as the cut, it's the earliest one's own.
