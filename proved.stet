@@ -2,7 +2,9 @@
 // import it.
 
 import time { Date }
-import ./cutrange { End, Natural, Order, Range, RangeBy, RangeSet, RangeSetBy, is_total }
+import ./cutrange {
+  End, Natural, Order, Range, RangeBy, RangeSet, RangeSetBy, apart_ranges_are_the_pieces, is_total,
+}
 
 // A generic function is usually proved just for the types that it's called with. But this one is
 // public and has no claim, so all that it calls has to be proved for any type and any order.
@@ -88,11 +90,24 @@ pub fn convert_anything<T: Copy, O: Order<T>, U: Ordered + Copy, V: Copy, P: Ord
   set: RangeSetBy<T, O>,
   to_ordered: fn(T) -> U fails E,
   to_any: fn(T) -> V fails E,
+  value: V,
 ) fails E {
   _ = range.convert(to_ordered)
   _ = range.convert_by<V, P>(to_any)
   _ = set.convert(to_ordered)
-  _ = set.convert_by<V, P>(to_any)
+  _ = converting_goes_piece_by_piece<T, O, V, P>(set, to_any, value)
+}
+
+// Whatever the function does, a converted set holds just the values of its converted pieces.
+fn converting_goes_piece_by_piece<T: Copy, O: Order<T>, U: Copy, P: Order<U>, E>(
+  set: RangeSetBy<T, O>,
+  f: fn(T) -> U fails E,
+  value: U,
+) -> Bool fails E {
+  claim if is_total<U, P>() and succeeds { result }
+
+  ranges = set.converted_pieces<U, P>(f)
+  set.convert_by<U, P>(f).contains(value) == ranges.any(range => range.contains(value))
 }
 
 pub fn compare_and_print_sets<T: Copy + Equal + Shown, O: Order<T>>(
@@ -149,6 +164,7 @@ fn identity_keeps_a_set<T: Copy, O: Order<T>>(set: RangeSetBy<T, O>) -> ProofOnl
 
   converted = set.convert_by<T, O>(value => value)
   (before, after) = (set.pieces(), converted.pieces())
+  proof apart_ranges_are_the_pieces(before)
   proof_only(identical(after, before))
 }
 

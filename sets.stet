@@ -518,30 +518,23 @@ pub fn RangeSetBy.convert_by<T, O, U: Copy, P: Order<U>, E>(
   f: fn(T) -> U fails E,
 ) -> RangeSetBy<U, P> fails E {
   claim if is_total<U, P>() and succeeds { result.is_valid() }
-  claim if @is_valid() and is_total<U, P>() and succeeds {
-    every cut: Cut<U, P> {
-      result.covers(cut)
-        == any piece in @stored.items { piece.range().convert_by<U, P>(f).covers(cut) }
-    }
-  }
 
-  // If the converted pieces still ascend with gaps, they're the new set's pieces, one for one.
-  claim if @is_valid() and is_total<U, P>() and succeeds {
-    if @stored.items.map(piece => piece.range().convert_by<U, P>(f)) returns expected {
-      if are_apart(expected) { are_ranges(result.stored.items, expected) }
-    }
+  RangeSetBy<U, P>.of(@converted_pieces(f))
+}
+
+// This claim isn't on `convert_by`, since `stet add` proves that function's claims again, and there
+// it can't prove one that calls `f`.
+internal fn RangeSetBy.converted_pieces<T, O, U: Copy, P: Order<U>, E>(
+  self,
+  f: fn(T) -> U fails E,
+) -> List<RangeBy<U, P>> fails E {
+  claim if succeeds { result.size == @stored.items.size }
+  claim if @is_valid() and succeeds {
+    every at, piece in @stored.items { identical(result[at], piece.range().convert_by<U, P>(f)) }
   }
 
   // Going through `pieces()` would make a copy, which a new end such as a Str couldn't borrow from.
-  ranges: List<RangeBy<U, P>> =
-    @stored.map(piece => between(piece.lower.convert(f), piece.upper.convert(f)))
-  spec converted = ranges
-  set = RangeSetBy<U, P>.of(ranges)
-  proof if is_total<U, P>() and are_apart(converted) {
-    apart_ranges_stay(converted, set.stored.items, converted.size + 1)
-  }
-
-  set
+  @stored.map(piece => between(piece.lower.convert(f), piece.upper.convert(f)))
 }
 
 fn RangeSetBy.pieces_intersecting(self, window: RangeBy<T, O>) -> List<Stretch<T, O>> {
@@ -607,6 +600,19 @@ proof fn replacing_keeps_the_rules<T: Copy, O: Order<T>>(
 
   claim if is_total<T, O>() and are_pieces(pieces) and keeps_ends_of(new, pieces) {
     keeps_ends_of(after, pieces)
+  }
+}
+
+// Ranges that already ascend with gaps become a set's pieces, one for one.
+internal proof fn apart_ranges_are_the_pieces<T: Copy, O: Order<T>>(ranges: List<RangeBy<T, O>>) {
+  claim if is_total<T, O>() and are_apart(ranges) {
+    if RangeSetBy<T, O>.of(ranges) returns set { are_ranges(set.stored.items, ranges) }
+  }
+
+  if is_total<T, O>() and are_apart(ranges) {
+    if RangeSetBy<T, O>.of(ranges) returns set {
+      apart_ranges_stay(ranges, set.stored.items, ranges.size + 1)
+    }
   }
 }
 
