@@ -105,6 +105,7 @@ fn converting_goes_piece_by_piece<T: Copy, O: Order<T>, U: Copy, P: Order<U>, E>
   value: U,
 ) -> Bool fails E {
   claim if is_total<U, P>() and succeeds { result }
+  claim terminates
 
   ranges = set.converted_pieces<U, P>(f)
   set.convert_by<U, P>(f).contains(value) == ranges.any(range => range.contains(value))
@@ -146,6 +147,7 @@ fn swapping_gives_the_converse<T: Copy, O: Order<T>>(a: RangeBy<T, O>, b: RangeB
   b.relation_to(a) == a.relation_to(b)?.converse
 }
 
+// This has the next two proved for any type and any order.
 pub fn convert_by_identity<T: Copy, O: Order<T>>(range: RangeBy<T, O>, set: RangeSetBy<T, O>) {
   _ = identity_keeps_a_range(range)
   _ = identity_keeps_a_set(set)
