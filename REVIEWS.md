@@ -75,3 +75,81 @@ Each of these follows the written rules, but could hurt a user.
 3. **Should README.md warn of a prefix on an unbounded scan?** Putting "user/" before [m, +inf) gives [user/m, +inf), as the ticket asks. That holds another table's key, "wallet/1".
 4. **Should a NaN be refused?** Clamping one into [0, 1] gives 1, and a scan from (1, 0) to (5, 0) skips (3, NaN), as README.md warns. Converting can now make one too: the square root of [-1, 4] is empty.
 5. **Should there be a way to drop pieces that hold no integer?** With [1, 2] and [3, 4] booked, the free part of [1, 4] is `{(2, 3)}`, so it isn't empty though nothing is free. SPEC.md asks for this, and README.md explains it.
+
+## 2027-01-06, a second review, at 8a17b92
+I found two more bugs, which both stop an importer's release, and no wrong answer. The code hasn't changed, so bugs 1 and 2 are still open, and the numbers go on from above. I looked mostly at other kinds of importer, types of value and ways to keep a set. These all worked:
+- Running and releasing tools with sets of IP addresses, big integers, UUIDs, timestamps, local times, F32, lists of floats or texts, version records, refined types, and keys whose newest version comes first. A recursive key released too.
+- Releasing a server that uses a set, and a tool whose tasks share one.
+- Converting by a function that prints, reads the clock, could panic, or borrows from the set's own texts.
+- Building a million pieces from the top down, sliding them along and draining them, at under 3 s for each. Changing a large set by its own pieces, in a Map, or with Str ends was quick too.
+
+### Bug 3: a web page or a library that uses a set can't be released, even with plain Ints
+Input: run `stet new page web`, and add the package by `stet add`. Put this in site/src/app.stet, remove or replace the sample's test, and run `stet release`.
+
+```stet
+import local/cutrange { Range, RangeSet }
+
+var booked = RangeSet<Int>.empty()
+
+view Page() {
+  <button on.click={@booked.add(Range<Int>.closed_open(9, 12))}>{"{@booked}"}</button>
+}
+```
+
+Right answer: a released site. SPEC.md asks for "a package that other programs import", and a calendar is its first example. The page passes `stet prove` and `stet build`, and in a test a click shows `{[9, 12)}`.
+
+What it did: the release failed with 14 errors, in chunked.stet and sets.stet, and built nothing. The first begins:
+
+```
+deps/local.cutrange/chunked.stet:55:11: error: unproved: This index may be out of range, and `must not panic` covers it. This is in package `local/cutrange`. Its author needs to fix it.
+```
+
+A page that only calls a set's `of` and `contains` fails too, and one that only uses a `Range` releases. Neither `stet prove deps` nor the page's own `must not panic` helps.
+
+A library gets the same 14 errors. Run `stet new rooms package empty`, add the package, and put this in rooms.stet.
+
+```stet
+pub module
+
+import local/cutrange { Range, RangeSet }
+
+pub type Room { booked: RangeSet<Int> }
+
+export fn Room.new() -> Room { Room { booked: RangeSet<Int>.empty() } }
+
+export fn Room.book(edit self, start: Int, until: Int) {
+  @booked.add(Range<Int>.closed_open(start, until))
+}
+
+export fn Room.is_booked(self, hour: Int) -> Bool { @booked.contains(hour) }
+```
+
+- `stet release rooms.stet --lib python -o dist` fails, and so do `c` and `js`. Without the line `pub module`, which its Stet callers need, the Python and JavaScript releases pass.
+- `stet add ../rooms local/rooms`, in a tool, prints those errors and ends with "NOT READY". That tool did still release.
+
+### Bug 4: a program with a constant set of texts or byte keys can't be released
+Input: add the package to a new tool, and run `stet release` with this as its main file.
+
+```stet
+import local/cutrange { Range, RangeSet }
+
+const reserved = RangeSet<Text>.of([Range<Text>.closed_open("sys/", "sys0")])
+
+fn main() { Console.print("{reserved.contains("sys/log")}") }
+```
+
+Right answer: a release that prints `true`, as `stet run` does. Ranges of keys are SPEC.md's other example, and this is the default order. `stet prove` and `stet build` pass.
+
+What it did: the release failed at once, in each project that I tried.
+
+```
+deps/local.cutrange/chunked.stet:15: not proved: the prover wasn't run on it, because it leads to code that isn't covered. If a constant calls a stored function, call that by its name. Otherwise that's Stet's fault, so please report it
+```
+
+It fails for `List<u8>` too. It passes for Int, u64, F64, Char and Date, or if `reserved` is a function, which makes the set again on each call.
+
+### For the owner to decide
+6. **Should combining a small set with a large one be quick?** Intersecting 1,000 requests of two pieces each with a million booked pieces took 39 s, and taking their differences took 33 s. `covered_part` or `free_part` on each request's pieces gave equal sets in under 2 ms in all. Each call is within README.md's times, so I don't count it as a bug.
+7. **Should reversed ends be refused?** A night's booking written as `closed_open(22, 2)` is the empty range, as NOTES.md says. So it clashes with nothing in a room that's always booked, and an empty set of free hours encloses it. Either check would accept the booking.
+8. **Should README.md warn of closed ends when converting to a finer unit?** The days [1, 2], times 24, are the hours [24, 48], as the ticket asks. That leaves out all but the first hour of day 2, though the function keeps the values apart and in order, which is all that README.md asks of it.
+9. **Should a user be able to save a range or a set?** A record that holds either can't be `Json`, so a calendar has to take each range apart by `ends()`. SPEC.md doesn't ask for it, and README.md doesn't mention it.
