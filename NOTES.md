@@ -18,6 +18,7 @@
 12. Converting by a function that returns its argument, into the same order, gives the same range or set back.
 13. When a range or a set of integers is shifted by a fixed amount, a value is in the original just when the shifted value is in the result.
 14. No call panics or hangs because a user's order isn't total. The rules above trust that it is, so its answers may then be wrong.
+15. Using a set doesn't stop a correct program from being released, whether it's a tool, a server, a page or a library.
 
 ## Other rules
 - Ranges and sets go by `<`, unless the user supplies an order of their own, which they can for any type.

@@ -1,6 +1,9 @@
 // A list that's kept in chunks, so that a change in the middle only moves one chunk's items.
 //
 // It isn't a tree of shared nodes, since those can't hold a borrowed item, such as a Str.
+//
+// The facts that keep an index in range are each in a `where`, which the compiler's own check can
+// use. If a guard depended on a type's claim, some importers couldn't be released (test/guards.sh).
 
 // A change moves half a chunk's items and renumbers half the chunks, on average. This size balances
 // the two at about a million items.
@@ -10,17 +13,34 @@ const chunk_capacity = 1024
 pub type ChunkedList<Item: Copy> {
   chunks: List<Chunk<Item>>,
   pub readonly items: ProofOnly<List<Item>>,
-}
+} where every index in 0..chunks.size { is_numbered(chunks, index, chunks.size) }
   claim are_chunks_of(@chunks, @items)
-  claim every chunk in @chunks { chunk.items.size <= chunk_capacity }
 
 // A List has room for 2^48 chunks, so no index can come near this limit.
 type Position = Int where 0 <= it <= 1 << 60
 
 // `start` is the index of the chunk's first item in the whole list.
 type Chunk<Item: Copy> { start: Position, items: List<Item> }
+  where 1 <= items.size <= chunk_capacity
 
 fn Chunk.end(self) -> Int { @start + @items.size }
+
+// How many items the first `count` chunks hold.
+fn end_of<Item: Copy>(chunks: [Chunk<Item>], count: Int) -> Int {
+  require 0 <= count <= chunks.size
+
+  if count == 0 { 0 } else { chunks[count - 1].end() }
+}
+
+// Whether one of the first `count` chunks starts where those before it end. The two limits follow
+// from that by induction, which the compiler's check doesn't do.
+fn is_numbered<Item: Copy>(chunks: [Chunk<Item>], index: Int, count: Int) -> Bool {
+  require 0 <= index < count <= chunks.size
+
+  chunks[index].start == end_of(chunks, index)
+    and chunks[index].start <= index * chunk_capacity
+    and chunks[index].end() <= end_of(chunks, count)
+}
 
 pub fn ChunkedList.of(take items: List<Item>) -> ChunkedList<Item> {
   claim identical(result.items, old items)
@@ -30,7 +50,8 @@ pub fn ChunkedList.of(take items: List<Item>) -> ChunkedList<Item> {
   for at, item in take items {
     // The chunks so far stand for the items so far.
     invariant are_chunks_of(chunks, all[..at])
-    invariant every chunk in chunks { chunk.items.size <= chunk_capacity }
+    invariant at == end_of(chunks, chunks.size)
+    invariant every index in 0..chunks.size { is_numbered(chunks, index, chunks.size) }
 
     if edit chunks.last() is some(chunk) and chunk.items.size < chunk_capacity {
       chunk.items.push(item)
@@ -45,7 +66,7 @@ pub fn ChunkedList.of(take items: List<Item>) -> ChunkedList<Item> {
 pub fn ChunkedList.size(self) -> Int {
   claim result == @items.size
 
-  if @chunks.last() is some(chunk) { chunk.end() } else { 0 }
+  end_of(@chunks, @chunks.size)
 }
 
 pub fn ChunkedList.item(self, at: Int) -> read Item {
@@ -92,7 +113,7 @@ pub fn ChunkedList.map<Item, U, E>(self, f: fn(Item) -> U fails E) -> List<U> fa
 
 // How many items pass the test, if those all come before the rest. It's a binary search.
 pub fn ChunkedList.partition_point(self, passes: pure fn(Item) -> Bool) -> Int {
-  claim 0 <= result <= @items.size
+  claim 0 <= result <= @size()
   claim result == 0 or passes(@items[result - 1])
   claim result == @items.size or not passes(@items[result])
 
@@ -110,15 +131,15 @@ pub fn ChunkedList.replace(edit self, from: Int, to: Int, take items: List<Item>
   for offset, item in take items {
     // The new items that are done lie where the old ones were.
     invariant identical(@items, (old @items)[..from] + (old items)[..offset] + (old @items)[to..])
+    invariant from + offset <= @size()
 
-    // This is why the index can't overflow.
-    proof end_is_bounded(@chunks, @items, @chunks.size - 1)
     @insert(from + offset, item)
   }
 }
 
 fn ChunkedList.insert(edit self, at: Int, take item: Item) {
   require 0 <= at <= @size()
+  claim @size() > at
   claim identical(@items, (old @items)[..at] + [old item] + (old @items)[at..])
 
   if @chunks.is_empty() {
@@ -127,26 +148,38 @@ fn ChunkedList.insert(edit self, at: Int, take item: Item) {
     return
   }
 
-  proof end_is_bounded(@chunks, @items, @chunks.size - 1)
-  index = @chunk_at(at)
+  index = @make_room_at(at)
   @items = proof_only(@items[..at] + [item] + @items[at..])
   @chunks[index].items.insert(at - @chunks[index].start, item)
-  renumber(edit @chunks, index + 1, 1)
+  renumber(edit @chunks, index + 1)
+}
 
-  if @chunks[index].items.size > chunk_capacity {
-    items = @chunks[index].items.split_off(chunk_capacity / 2)
-    @chunks.insert(index + 1, Chunk { start: @chunks[index].end(), items })
-  }
+// The index of a chunk that can take an item at `at`. If the one that's there is full, it's split.
+fn ChunkedList.make_room_at(edit self, at: Int) -> Int {
+  require 0 <= at <= @size() and not @chunks.is_empty()
+  claim 0 <= result < @chunks.size
+  claim @chunks[result].start <= at <= @chunks[result].end()
+  claim @chunks[result].items.size < chunk_capacity
+  claim identical(@items, old @items)
+
+  index = @chunk_at(at)
+  if @chunks[index].items.size < chunk_capacity { return index }
+
+  items = @chunks[index].items.split_off(chunk_capacity / 2)
+  start = @chunks[index].end()
+  @chunks.insert(index + 1, Chunk { start, items })
+  if at <= start { index } else { index + 1 }
 }
 
 fn ChunkedList.remove_range(edit self, from: Int, to: Int) {
   require 0 <= from <= to <= @size()
+  claim @size() >= from
   claim identical(@items, (old @items)[..from] + (old @items)[to..])
 
   var end = to
   while from < end {
     // The items from `end` up to `to` are gone, a chunk's share at a time.
-    invariant from <= end <= to
+    invariant from <= end <= to and end <= @size()
     invariant identical(@items, (old @items)[..end] + (old @items)[to..])
     decreases end - from
 
@@ -160,13 +193,18 @@ fn ChunkedList.remove_range(edit self, from: Int, to: Int) {
 fn ChunkedList.remove_from_chunk(edit self, index: Int, from: Int, to: Int) {
   require 0 <= index < @chunks.size
   require @chunks[index].start <= from < to <= @chunks[index].end()
+  claim @size() >= from
   claim identical(@items, (old @items)[..from] + (old @items)[to..])
 
   start = @chunks[index].start
   @items = proof_only(@items[..from] + @items[to..])
-  @chunks[index].items.remove_range(from - start, to - start)
-  renumber(edit @chunks, index + 1, from - to)
-  if @chunks[index].items.is_empty() { _ = @chunks.remove(index) }
+  if to - from == @chunks[index].items.size {
+    _ = @chunks.remove(index)
+    renumber(edit @chunks, index)
+  } else {
+    @chunks[index].items.remove_range(from - start, to - start)
+    renumber(edit @chunks, index + 1)
+  }
 }
 
 // The index of the last chunk that starts at or before an item's index.
@@ -174,35 +212,59 @@ fn ChunkedList.chunk_at(self, at: Int) -> Int {
   require 0 <= at <= @size() and not @chunks.is_empty()
   claim 0 <= result < @chunks.size
   claim @chunks[result].start <= at <= @chunks[result].end()
-  claim at < @chunks[result].end() or at == @items.size
+  claim at < @chunks[result].end() or at == @size()
 
   @chunks.partition_point(chunk => chunk.start <= at) - 1
 }
 
-inline fn renumber<Item: Copy>(edit chunks: List<Chunk<Item>>, first: Int, change: Int) {
-  for index in first..chunks.size { chunks[index].start += change }
+// Makes each chunk from `first` on start where the one before it ends.
+fn renumber<Item: Copy>(edit chunks: List<Chunk<Item>>, first: Int) {
+  require 0 <= first <= chunks.size
+  require every index in 0..first { is_numbered(chunks, index, first) }
+  claim chunks.size == old chunks.size
+  claim every index in 0..chunks.size { is_numbered(chunks, index, chunks.size) }
+  claim end_of(chunks, chunks.size) >= old end_of(chunks, first)
+  claim are_shifted(old chunks, chunks, first, chunks.size)
+
+  var start = end_of(chunks, first)
+  for next in first..chunks.size {
+    invariant start == end_of(chunks, next) and start >= old end_of(chunks, first)
+    invariant every index in 0..next { is_numbered(chunks, index, next) }
+    invariant are_shifted(old chunks, chunks, first, next)
+
+    chunks[next].start = start
+    start += chunks[next].items.size
+  }
 }
 
-// No chunk is empty, each has its own stretch of the items, and the next starts where that ends.
+// Each chunk has its own stretch of the items, and they come in order.
 spec fn are_chunks_of<Item: Copy>(chunks: [Chunk<Item>], items: [Item]) -> Bool {
   items.size == (if chunks.size == 0 { 0 } else { chunks[chunks.size - 1].end() })
-    and (chunks.size == 0 or chunks[0].start == 0)
-    and (every index in 1..chunks.size { chunks[index].start == chunks[index - 1].end() })
     and (every later in 0..chunks.size {
       every earlier in 0..later { chunks[earlier].end() <= chunks[later].start }
     })
     and every chunk in chunks {
-      chunk.start < chunk.end() <= items.size
+      chunk.end() <= items.size
         and every offset, item in chunk.items { identical(item, items[chunk.start + offset]) }
     }
 }
 
-// This is why no index overflows.
-proof fn end_is_bounded<Item: Copy>(chunks: [Chunk<Item>], items: [Item], index: Int) {
-  require are_chunks_of(chunks, items), index < chunks.size
-  require every chunk in chunks { chunk.items.size <= chunk_capacity }
-  decreases index + 1
-  claim index < 0 or chunks[index].end() <= (index + 1) * chunk_capacity
+// No chunk's items have changed, and those before `first` haven't moved. If the rest followed one
+// another, those before `next` have all moved by the same amount.
+spec fn are_shifted<Item: Copy>(
+  before: [Chunk<Item>],
+  after: [Chunk<Item>],
+  first: Int,
+  next: Int,
+) -> Bool {
+  had_no_gaps = every index in first + 1..before.size {
+    before[index].start == before[index - 1].end()
+  }
 
-  if index > 0 { end_is_bounded(chunks, items, index - 1) }
+  after.size == before.size
+    and (every index, chunk in after { identical(chunk.items, before[index].items) })
+    and (every index in 0..first { after[index].start == before[index].start })
+    and (not had_no_gaps or every index in first..next {
+      after[index].start - before[index].start == end_of(before, first) - before[first].start
+    })
 }

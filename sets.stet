@@ -579,10 +579,14 @@ fn RangeSetBy.intersecting(self, range: RangeBy<T, O>) -> (Int, Int) {
 
 // How many pieces are wholly below the cut. That includes one that ends at it.
 fn RangeSetBy.count_below(self, cut: Cut<T, O>) -> Int {
+  claim 0 <= result <= @piece_count()
+
   @stored.partition_point(piece => not cut.is_below(piece.upper))
 }
 
 fn RangeSetBy.count_below_value(self, value: T) -> Int {
+  claim 0 <= result <= @piece_count()
+
   @stored.partition_point(piece => not piece.upper.is_above_value(value))
 }
 
