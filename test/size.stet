@@ -2,22 +2,9 @@
 
 import cutrange { Range, RangeSet }
 import random
+import ./support/checks { Failure, check, timed }
 
 const million = 1_000_000
-
-data Failure { reason: Text }
-
-fn check(is_right: Bool, what: Str) {
-  if not is_right { fail Failure { reason: "wrong: {what}" } }
-}
-
-fn timed<E>(what: Str, limit: Duration, work: fn() fails E) {
-  start = Clock.monotonic()
-  work()
-  took = Clock.monotonic() - start
-  Console.print("{what}: {took}")
-  if took > limit { fail Failure { reason: "too slow: {what}" } }
-}
 
 fn shuffled(count: Size, seed: u64) -> List<Int> {
   var numbers = List.filled_by(count, i => i), rng = random.new(seed)

@@ -1,0 +1,42 @@
+// Puts sets through many changes, and fails if that leaves them wrong, slow or large.
+
+import cutrange { Range, RangeSet }
+import unix
+import ./support/checks { Failure, check, timed }
+
+const memory_limit = 100_000_000
+
+fn check_memory(what: Str) {
+  :ok(_, _, peak) = Process.resource_usage() else fail Failure { reason: "can't measure memory" }
+  Console.print("{what}: a peak of {peak.with_commas()} bytes")
+  if peak >= memory_limit { fail Failure { reason: "too large: {what}" } }
+}
+
+// Ids are recorded one at a time, and each finished batch is replaced by one range.
+fn a_set_of_joined_batches() {
+  var set = RangeSet<Int>.empty()
+  for batch in 0..50_000 {
+    start = 1000 * batch
+    for id in start..start + 600 { set.add(Range<Int>.point(id)) }
+    if batch > 0 { set.add(Range<Int>.closed_open(start - 1000, start - 400)) }
+  }
+
+  check(set.piece_count() == 50_599, "the batches")
+
+  holes = List.filled_by(20_000, i => Range<Int>.point(1000 * i + 5))
+  timed("removing", 200ms, () => {
+    for hole in holes { set.remove(hole) }
+  })
+
+  check(set.piece_count() == 70_599, "removing")
+  timed("adding", 200ms, () => {
+    for hole in holes { set.add(hole) }
+  })
+
+  check(set.piece_count() == 50_599, "adding")
+  timed("removing half", 200ms, () => set.remove(Range<Int>.less_than(25_000_000)))
+  check(set.piece_count() == 25_599, "removing half")
+  check_memory("joined batches")
+}
+
+fn main() { a_set_of_joined_batches() }
