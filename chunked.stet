@@ -9,12 +9,18 @@
 // the two at about a million items.
 const chunk_capacity = 1024
 
+// This is a little under half, so that a chunk that has just been split can lose some items.
+const chunk_minimum = 400
+
 // `items` is the plain list that the chunks stand for. Callers' proofs only have to know that.
 pub type ChunkedList<Item: Copy> {
   chunks: List<Chunk<Item>>,
   pub readonly items: ProofOnly<List<Item>>,
 } where every index in 0..chunks.size { is_numbered(chunks, index, chunks.size) }
   claim are_chunks_of(@chunks, @items)
+
+  // So whatever a list has been through, it has at most three times the chunks of a new one.
+  claim every index in 0..@chunks.size - 1 { @chunks[index].items.size >= chunk_minimum }
 
 // A List has room for 2^48 chunks, so no index can come near this limit.
 type Position = Int where 0 <= it <= 1 << 60
@@ -51,6 +57,7 @@ pub fn ChunkedList.of(take items: List<Item>) -> ChunkedList<Item> {
     // The chunks so far stand for the items so far.
     invariant are_chunks_of(chunks, all[..at])
     invariant at == end_of(chunks, chunks.size)
+    invariant every index in 0..chunks.size - 1 { chunks[index].items.size == chunk_capacity }
     invariant every index in 0..chunks.size { is_numbered(chunks, index, chunks.size) }
 
     if edit chunks.last() is some(chunk) and chunk.items.size < chunk_capacity {

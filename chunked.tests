@@ -3,6 +3,7 @@ fn expect_same(chunked: ChunkedList<Int>, plain: [Int]) {
   for at, item in plain { expect chunked.item(at) == item }
   expect chunked.map(item => -item) == plain.map(item => -item)
   expect chunked.chunks.all(chunk => 1 <= chunk.items.size <= chunk_capacity)
+  expect chunked.chunks.size <= 3 * ChunkedList<Int>.of(plain.list()).chunks.size
 }
 
 fn numbers(size: Size) -> List<Int> { List.filled_by(size, at => at) }
@@ -44,6 +45,19 @@ test "chunks split as a list grows at its start, its middle or its end" {
     at = plain.size * halves / 2
     plain.insert(at, item)
     chunked.insert(at, item)
+  }
+
+  expect_same(chunked, plain)
+}
+
+test "a list that's thinned out, from either end, keeps its items and has few chunks" {
+  (gap, is_upward) = (each(1, 9, 700, 1023, 2500), each(true, false))
+  var plain = numbers(8 * chunk_capacity)
+  var chunked = ChunkedList<Int>.of(plain)
+  for kept in 1..=plain.size / (gap + 1) {
+    from = if is_upward { kept } else { plain.size - kept - gap }
+    plain.remove_range(from, from + gap)
+    chunked.replace(from, from + gap, [])
   }
 
   expect_same(chunked, plain)

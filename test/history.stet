@@ -1,6 +1,7 @@
 // Puts sets through many changes, and fails if that leaves them wrong, slow or large.
 
 import cutrange { Range, RangeSet }
+import random
 import unix
 import ./support/checks { Failure, check, timed }
 
@@ -39,4 +40,35 @@ fn a_set_of_joined_batches() {
   check_memory("joined batches")
 }
 
-fn main() { a_set_of_joined_batches() }
+fn grown_set(count: Size) -> RangeSet<Int> {
+  var set = RangeSet<Int>.empty()
+  for id in 0..count { set.add(Range<Int>.point(id)) }
+  set
+}
+
+// Each set grows, and then loses most of its pieces, by removals or joins between a few places.
+// Together they'd be far over the limit if they kept the memory that they once needed.
+fn many_sets_that_were_larger(set_count: Size, piece_count: Size) {
+  require piece_count > 0
+
+  var sets = List<RangeSet<Int>>(), rng = random.new(1)
+  for _ in 0..set_count {
+    var set = grown_set(piece_count), low = 0
+    for high in List.filled_by(3, _ => rng.below(piece_count)).sorted() + [piece_count] {
+      between = Range<Int>.open(low, high)
+      if rng.below(2) == 0 { set.remove(between) } else { set.add(between) }
+      low = high
+    }
+
+    check(1 <= set.piece_count() <= 4, "a set that was larger")
+    sets.push(set)
+  }
+
+  check_memory("{sets.size} sets that once had {piece_count} pieces")
+}
+
+fn main() {
+  many_sets_that_were_larger(10_000, 600)
+  many_sets_that_were_larger(2000, 5000)
+  a_set_of_joined_batches()
+}
