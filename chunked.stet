@@ -211,7 +211,23 @@ fn ChunkedList.remove_from_chunk(edit self, index: Int, from: Int, to: Int) {
   } else {
     @chunks[index].items.remove_range(from - start, to - start)
     renumber(edit @chunks, index + 1)
+    if @chunks[index].items.size < chunk_minimum and index + 1 < @chunks.size {
+      refill(edit @chunks, index)
+    }
   }
+}
+
+// Moves the next chunk's items into a short one. If they won't all fit, it's filled halfway.
+inline fn refill<Item: Copy>(edit chunks: List<Chunk<Item>>, index: Int) {
+  var items = chunks.remove(index + 1).items
+  size = chunks[index].items.size
+  if size + items.size > chunk_capacity {
+    rest = items.split_off(chunk_capacity / 2 - size)
+    chunks.insert(index + 1, Chunk { start: chunks[index].end() + items.size, items: rest })
+  }
+
+  chunks[index].items.append(items)
+  renumber(edit chunks, index + 1)
 }
 
 // The index of the last chunk that starts at or before an item's index.
