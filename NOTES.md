@@ -35,7 +35,8 @@
 - Every set encloses the empty range.
 - Seeking forward gives the value if the set holds it, and otherwise the value at the next piece's lower end. It fails if that end is open or no piece lies that way, and says which. It never steps to a neighbouring value or skips a piece. Seeking backward mirrors this.
 - Where tied ends could supply the same end of a piece, the first operand's is kept. That's the earliest range when making a set, the set when adding, removing or finding the covered part, and the window when finding the free part.
-- Making a set from a million shuffled ranges, or combining two such sets, takes a few seconds at most. Adding or removing 20,000 ranges one at a time, in any order, takes well under a second, even in a set of a million pieces.
+- Making a set from a million shuffled ranges, or combining two such sets, takes a few seconds at most. Adding or removing 20,000 ranges one at a time, in any order, takes well under a second, even in a set of a million pieces, and whatever the set has been through.
+- Whatever its history, a set costs at most a few times the time and memory of an equal one that's made afresh.
 - Questions and seeks don't walk the set, and a window's cost grows with the pieces that it touches, not with the rest.
 - Converting gives each bounded end the function's result for its value, and keeps it open or closed. An unbounded end stays unbounded, and the empty range or set stays empty.
 - The result of converting is in the default order unless the user names another, whatever the original's order was.

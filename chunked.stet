@@ -15,6 +15,7 @@ const chunk_minimum = 400
 // `items` is the plain list that the chunks stand for. Callers' proofs only have to know that.
 pub type ChunkedList<Item: Copy> {
   chunks: List<Chunk<Item>>,
+  peak_size: Int = 0,  // The largest size before any removal, since spare room was last freed.
   pub readonly items: ProofOnly<List<Item>>,
 } where every index in 0..chunks.size { is_numbered(chunks, index, chunks.size) }
   claim are_chunks_of(@chunks, @items)
@@ -183,6 +184,7 @@ fn ChunkedList.remove_range(edit self, from: Int, to: Int) {
   claim @size() >= from
   claim identical(@items, (old @items)[..from] + (old @items)[to..])
 
+  @peak_size = max(@peak_size, @size())
   var end = to
   while from < end {
     // The items from `end` up to `to` are gone, a chunk's share at a time.
@@ -195,6 +197,8 @@ fn ChunkedList.remove_range(edit self, from: Int, to: Int) {
     @remove_from_chunk(index, start, end)
     end = start
   }
+
+  if @size() < @peak_size / 2 { @free_spare_room() }
 }
 
 fn ChunkedList.remove_from_chunk(edit self, index: Int, from: Int, to: Int) {
@@ -228,6 +232,17 @@ inline fn refill<Item: Copy>(edit chunks: List<Chunk<Item>>, index: Int) {
 
   chunks[index].items.append(items)
   renumber(edit chunks, index + 1)
+}
+
+// A List keeps its memory as it shrinks. The other chunks are too full to have much to spare.
+fn ChunkedList.free_spare_room(edit self) {
+  claim @size() == old @size()
+  claim identical(@items, old @items)
+
+  // This does what `shrink_to_fit` would, in a way that the check of the `where` can follow.
+  @chunks = @chunks.split_off(0)
+  if edit @chunks.last() is some(chunk) { chunk.items.shrink_to_fit() }
+  @peak_size = @size()
 }
 
 // The index of the last chunk that starts at or before an item's index.
