@@ -13,6 +13,9 @@ const chunk_capacity = 1024
 const chunk_minimum = 400
 
 // `items` is the plain list that the chunks stand for. Callers' proofs only have to know that.
+//
+// A development build tests this `where` whenever a method that edits `self` passes it on, so the
+// small helpers take just the chunks.
 pub type ChunkedList<Item: Copy> {
   chunks: List<Chunk<Item>>,
   peak_size: Int = 0,  // The largest size before any removal, since spare room was last freed.
@@ -30,10 +33,10 @@ type Position = Int where 0 <= it <= 1 << 60
 type Chunk<Item: Copy> { start: Position, items: List<Item> }
   where 1 <= items.size <= chunk_capacity
 
-fn Chunk.end(self) -> Int { @start + @items.size }
+inline fn Chunk.end(self) -> Int { @start + @items.size }
 
 // How many items the first `count` chunks hold.
-fn end_of<Item: Copy>(chunks: [Chunk<Item>], count: Int) -> Int {
+inline fn end_of<Item: Copy>(chunks: [Chunk<Item>], count: Int) -> Int {
   require 0 <= count <= chunks.size
 
   if count == 0 { 0 } else { chunks[count - 1].end() }
@@ -41,7 +44,7 @@ fn end_of<Item: Copy>(chunks: [Chunk<Item>], count: Int) -> Int {
 
 // Whether one of the first `count` chunks starts where those before it end. The two limits follow
 // from that by induction, which the compiler's check doesn't do.
-fn is_numbered<Item: Copy>(chunks: [Chunk<Item>], index: Int, count: Int) -> Bool {
+inline fn is_numbered<Item: Copy>(chunks: [Chunk<Item>], index: Int, count: Int) -> Bool {
   require 0 <= index < count <= chunks.size
 
   chunks[index].start == end_of(chunks, index)
@@ -81,7 +84,7 @@ pub fn ChunkedList.item(self, at: Int) -> read Item {
   require 0 <= at < @size()
   claim identical(result, @items[at])
 
-  chunk = @chunks[@chunk_at(at)]
+  chunk = @chunks[chunk_at(@chunks, at)]
   chunk.items[at - chunk.start]
 }
 
@@ -135,7 +138,7 @@ pub fn ChunkedList.replace(edit self, from: Int, to: Int, take items: List<Item>
   require 0 <= from <= to <= @size()
   claim identical(@items, (old @items)[..from] + old items + (old @items)[to..])
 
-  @remove_range(from, to)
+  if from < to { @remove_range(from, to) }
   for offset, item in take items {
     // The new items that are done lie where the old ones were.
     invariant identical(@items, (old @items)[..from] + (old items)[..offset] + (old @items)[to..])
@@ -156,26 +159,20 @@ fn ChunkedList.insert(edit self, at: Int, take item: Item) {
     return
   }
 
-  index = @make_room_at(at)
+  index = make_room_at(edit @chunks, at)
   @items = proof_only(@items[..at] + [item] + @items[at..])
   @chunks[index].items.insert(at - @chunks[index].start, item)
   renumber(edit @chunks, index + 1)
 }
 
 // The index of a chunk that can take an item at `at`. If the one that's there is full, it's split.
-fn ChunkedList.make_room_at(edit self, at: Int) -> Int {
-  require 0 <= at <= @size() and not @chunks.is_empty()
-  claim 0 <= result < @chunks.size
-  claim @chunks[result].start <= at <= @chunks[result].end()
-  claim @chunks[result].items.size < chunk_capacity
-  claim identical(@items, old @items)
+inline fn make_room_at<Item: Copy>(edit chunks: List<Chunk<Item>>, at: Int) -> Int {
+  index = chunk_at(chunks, at)
+  if chunks[index].items.size < chunk_capacity { return index }
 
-  index = @chunk_at(at)
-  if @chunks[index].items.size < chunk_capacity { return index }
-
-  items = @chunks[index].items.split_off(chunk_capacity / 2)
-  start = @chunks[index].end()
-  @chunks.insert(index + 1, Chunk { start, items })
+  items = chunks[index].items.split_off(chunk_capacity / 2)
+  start = chunks[index].end()
+  chunks.insert(index + 1, Chunk { start, items })
   if at <= start { index } else { index + 1 }
 }
 
@@ -192,7 +189,7 @@ fn ChunkedList.remove_range(edit self, from: Int, to: Int) {
     invariant identical(@items, (old @items)[..end] + (old @items)[to..])
     decreases end - from
 
-    index = @chunk_at(end - 1)
+    index = chunk_at(@chunks, end - 1)
     start = max(from, @chunks[index].start)
     @remove_from_chunk(index, start, end)
     end = start
@@ -246,13 +243,8 @@ fn ChunkedList.free_spare_room(edit self) {
 }
 
 // The index of the last chunk that starts at or before an item's index.
-fn ChunkedList.chunk_at(self, at: Int) -> Int {
-  require 0 <= at <= @size() and not @chunks.is_empty()
-  claim 0 <= result < @chunks.size
-  claim @chunks[result].start <= at <= @chunks[result].end()
-  claim at < @chunks[result].end() or at == @size()
-
-  @chunks.partition_point(chunk => chunk.start <= at) - 1
+inline fn chunk_at<Item: Copy>(chunks: [Chunk<Item>], at: Int) -> Int {
+  chunks.partition_point(chunk => chunk.start <= at) - 1
 }
 
 // Makes each chunk from `first` on start where the one before it ends.
