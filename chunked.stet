@@ -211,24 +211,25 @@ fn ChunkedList.remove_from_chunk(edit self, index: Int, from: Int, to: Int) {
     renumber(edit @chunks, index)
   } else {
     @chunks[index].items.remove_range(from - start, to - start)
-    renumber(edit @chunks, index + 1)
     if @chunks[index].items.size < chunk_minimum and index + 1 < @chunks.size {
       refill(edit @chunks, index)
     }
+
+    renumber(edit @chunks, index + 1)
   }
 }
 
 // Moves the next chunk's items into a short one. If they won't all fit, it's filled halfway.
+// The later chunks then have to be renumbered.
 inline fn refill<Item: Copy>(edit chunks: List<Chunk<Item>>, index: Int) {
-  var items = chunks.remove(index + 1).items
+  var next = chunks.remove(index + 1)
   size = chunks[index].items.size
-  if size + items.size > chunk_capacity {
-    rest = items.split_off(chunk_capacity / 2 - size)
-    chunks.insert(index + 1, Chunk { start: chunks[index].end() + items.size, items: rest })
+  if size + next.items.size > chunk_capacity {
+    items = next.items.split_off(chunk_capacity / 2 - size)
+    chunks.insert(index + 1, Chunk { start: next.end(), items })
   }
 
-  chunks[index].items.append(items)
-  renumber(edit chunks, index + 1)
+  chunks[index].items.append(next.items)
 }
 
 // A List keeps its memory as it shrinks. The other chunks are too full to have much to spare.
