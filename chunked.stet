@@ -184,39 +184,52 @@ fn ChunkedList.remove_range(edit self, from: Int, to: Int) {
   @peak_size = max(@peak_size, @size())
   var end = to
   while from < end {
-    // The items from `end` up to `to` are gone, a chunk's share at a time.
+    // The items from `end` up to `to` are gone. Each pass takes a part of one chunk, or a run of
+    // whole ones, so that the later chunks are only renumbered a few times.
     invariant from <= end <= to and end <= @size()
     invariant identical(@items, (old @items)[..end] + (old @items)[to..])
     decreases end - from
 
     index = chunk_at(@chunks, end - 1)
-    start = max(from, @chunks[index].start)
-    @remove_from_chunk(index, start, end)
-    end = start
+    if from <= @chunks[index].start and end == @chunks[index].end() {
+      first = @chunks[..index].partition_point(chunk => chunk.start < from)
+      end = @chunks[first].start
+      @remove_chunks(first, index)
+    } else {
+      start = max(from, @chunks[index].start)
+      @remove_from_chunk(index, start, end)
+      end = start
+    }
   }
 
   if @size() < @peak_size / 2 { @free_spare_room() }
 }
 
+fn ChunkedList.remove_chunks(edit self, first: Int, last: Int) {
+  require 0 <= first <= last < @chunks.size
+  claim @size() >= old @chunks[first].start
+  claim identical(@items, old (@items[..@chunks[first].start] + @items[@chunks[last].end()..]))
+
+  @items = proof_only(@items[..@chunks[first].start] + @items[@chunks[last].end()..])
+  @chunks.remove_range(first, last + 1)
+  renumber(edit @chunks, first)
+}
+
 fn ChunkedList.remove_from_chunk(edit self, index: Int, from: Int, to: Int) {
   require 0 <= index < @chunks.size
   require @chunks[index].start <= from < to <= @chunks[index].end()
+  require to - from < @chunks[index].items.size
   claim @size() >= from
   claim identical(@items, (old @items)[..from] + (old @items)[to..])
 
   start = @chunks[index].start
   @items = proof_only(@items[..from] + @items[to..])
-  if to - from == @chunks[index].items.size {
-    _ = @chunks.remove(index)
-    renumber(edit @chunks, index)
-  } else {
-    @chunks[index].items.remove_range(from - start, to - start)
-    if @chunks[index].items.size < chunk_minimum and index + 1 < @chunks.size {
-      refill(edit @chunks, index)
-    }
-
-    renumber(edit @chunks, index + 1)
+  @chunks[index].items.remove_range(from - start, to - start)
+  if @chunks[index].items.size < chunk_minimum and index + 1 < @chunks.size {
+    refill(edit @chunks, index)
   }
+
+  renumber(edit @chunks, index + 1)
 }
 
 // Moves the next chunk's items into a short one. If they won't all fit, it's filled halfway.
