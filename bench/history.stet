@@ -3,7 +3,7 @@
 import cutrange { Range, RangeSet }
 import random
 import unix
-import ../support/checks { Failure, check, timed }
+import ../test/support/checks { Failure, check, timed }
 
 const memory_limit = 100_000_000
 
