@@ -1,6 +1,6 @@
 // Examples of converting, as an importer does it.
 
-import cutrange { End, Order, Range, RangeBy, RangeSet }
+import cutrange { End, Order, Range, RangeBy, RangeSet, RangeSetBy }
 import time { Date }
 
 type Ints = Range<Int>
@@ -173,4 +173,43 @@ test "a shifted set holds just the shifted values" (ends: List<(End<i8>, End<i8>
   shifted = set.convert(n => Int(n) + amount)
   expect shifted.piece_count() == set.piece_count()
   for n in -128..128 { expect shifted.contains(n + amount) == set.contains(i8(n)) }
+}
+
+// The rest are README.md's warnings, each with what it says to do instead.
+
+type IgnoringCase {}
+
+IgnoringCase is Order<Text> {
+  fn is_before(a: Text, b: Text) -> Bool { a.lower_ascii() < b.lower_ascii() }
+}
+
+fn user_key(name: Text) -> Text { "user/{name}" }
+
+test "a set in a user's order can lose a piece unless that order is named again" {
+  names = RangeSetBy<Text, IgnoringCase>.of([
+    RangeBy<Text, IgnoringCase>.closed("ann", "Bob"),
+    RangeBy<Text, IgnoringCase>.open("eve", "fay"),
+  ])
+
+  expect "{names.convert(user_key)}" == `{(user/eve, user/fay)}`
+  expect "{names.convert_by<Text, IgnoringCase>(user_key)}"
+    == `{[user/ann, user/Bob], (user/eve, user/fay)}`
+}
+
+test "days keep all their hours in a closed_open range, but not in a closed one" {
+  expect Ints.closed(1, 2).convert(day => day * 24) == Ints.closed(24, 48)
+  expect Ints.closed_open(1, 3).convert(day => day * 24) == Ints.closed_open(24, 72)
+}
+
+test "an unbounded end reaches past a prefix, until it's trimmed" {
+  keys = Range<Text>.at_least("m").convert(user_key)
+  expect keys.contains("wallet/1")
+
+  trimmed = keys.intersection(Range<Text>.closed_open("user/", "user0"))
+  expect trimmed.contains("user/zoë") and not trimmed.contains("wallet/1")
+}
+
+test "negating into the reverse order puts an unbounded end on the right side" {
+  negated = Ints.at_least(3).convert_by<Int, Descending>(n => -n)
+  expect negated.contains(-3) and negated.contains(-4) and not negated.contains(-2)
 }
