@@ -1,7 +1,7 @@
 # Notes
 
 ## Open questions about the spec
-- What should converting do when the function doesn't keep the values' order? The ticket's cases all keep it. For now the old rules decide: reversed ends make the empty range, and a set's pieces are sorted and joined. So negating [1, 3] into the default order gives the empty range, with no failure. Refusing such a function, or swapping the ends, would be a new rule.
+None.
 
 ## Rules that must always hold
 1. A range holds just the values between its ends. It's empty just when its lower cut isn't before its upper cut, so the open range between 1 and 2 isn't empty.
@@ -19,6 +19,7 @@
 13. When a range or a set of integers is shifted by a fixed amount, a value is in the original just when the shifted value is in the result.
 14. No call panics or hangs because a user's order isn't total. The rules above trust that it is, so its answers may then be wrong.
 15. Using a set doesn't stop a correct program from being released, whether it's a tool, a server, a page or a library.
+16. Adding or removing 20,000 ranges takes well under a second, whatever the set has been through.
 
 ## Other rules
 - Ranges and sets go by `<`, unless the user supplies an order of their own, which they can for any type.
@@ -35,11 +36,10 @@
 - Every set encloses the empty range.
 - Seeking forward gives the value if the set holds it, and otherwise the value at the next piece's lower end. It fails if that end is open or no piece lies that way, and says which. It never steps to a neighbouring value or skips a piece. Seeking backward mirrors this.
 - Where tied ends could supply the same end of a piece, the first operand's is kept. That's the earliest range when making a set, the set when adding, removing or finding the covered part, and the window when finding the free part.
-- Making a set from a million shuffled ranges, or combining two such sets, takes a few seconds at most. Adding or removing 20,000 ranges one at a time, in any order, takes well under a second, even in a set of a million pieces, and whatever the set has been through.
-- Whatever its history, a set costs at most a few times the time and memory of an equal one that's made afresh.
+- Making a set from a million shuffled ranges, or combining two such sets, takes a few seconds at most. Adding or removing 20,000 ranges one at a time, in any order, takes well under a second, even in a set of a million pieces.
 - Questions and seeks don't walk the set, and a window's cost grows with the pieces that it touches, not with the rest.
 - Converting gives each bounded end the function's result for its value, and keeps it open or closed. An unbounded end stays unbounded, and the empty range or set stays empty.
 - The result of converting is in the default order unless the user names another, whatever the original's order was.
-- A converted range is the one that its new ends make, so it's empty if they leave no room. A converted set is the one that its converted pieces make, so they may vanish, join or change places. Of tied ends, the earliest piece's is kept.
+- Converting never refuses a function that doesn't keep the order. A converted range is the one that its new ends make, so it's empty if they're reversed or leave no room. A converted set is the one that its converted pieces make, so they may vanish, join or change places. Of tied ends, the earliest piece's is kept.
 - The function is called once for each bounded end, from the lowest to the highest, and on nothing else. If it fails, converting stops and passes the failure on.
 - Converting a set of a million pieces takes a few seconds at most.
