@@ -1,6 +1,6 @@
 #!/bin/sh
 # Each kind of program can make every call on a set, with several types and orders, and still be
-# released. That holds even where its own code is required never to panic.
+# released. That holds even where its own code has a claim, and is required never to panic.
 
 . test/support/importer.sh
 
@@ -30,11 +30,17 @@ pub fn answers() -> Text {
     "{call_everything(RangeSet<Int>.empty(), 1, 2)}",
     "{call_everything(RangeSet<F64>.empty(), 0.5, 1.5)}",
     "{call_everything(RangeSet<(Text, Int)>.empty(), ("a", 1), ("a", 2))}",
-    "{call_everything(paths, "a", "b")}",
+    "{call_everything(paths, "a", "b")} {is_allowed("sys/log")}",
     "{call_everything(keys, [3], [4]).piece_count()}",
     "{call_everything(RangeSetBy<Text, ByName>.empty(), "ann", "Eve")}",
     "{call_everything(RangeSetBy<Int, Descending>.empty(), 2, 1)}",
   ].join(" ")
+}
+
+fn is_allowed(path: Text) -> Bool {
+  claim if paths.contains(path) { not result }
+
+  not path.is_empty() and not paths.contains(path)
 }
 
 fn call_everything<T: Ordered + Copy + Owned, O: Order<T>>(

@@ -43,6 +43,21 @@ fn main() {
 }
 STET
 
+# The set is a constant, and the tool has a claim of its own.
+expect_tool_to_print 'false true' <<'STET'
+import local/cutrange { Range, RangeSet }
+
+const reserved = RangeSet<Text>.of([Range<Text>.closed_open("sys/", "sys0")])
+
+fn is_allowed(path: Text) -> Bool {
+  claim if reserved.contains(path) { not result }
+
+  not path.is_empty() and not reserved.contains(path)
+}
+
+fn main() { Console.print("{is_allowed("sys/log")} {is_allowed("user/ann")}") }
+STET
+
 # The set's order calls a lot of other code.
 expect_tool_to_print 'ann' <<'STET'
 import local/cutrange { Order, RangeBy, RangeSetBy }
