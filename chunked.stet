@@ -12,19 +12,26 @@ const chunk_capacity = 1024
 // This is a little under half, so that a chunk that has just been split can lose some items.
 const chunk_minimum = 400
 
-// `items` is the plain list that the chunks stand for. Callers' proofs only have to know that.
-//
 // A development build tests this `where` whenever a method that edits `self` passes it on, so the
 // small helpers take just the chunks.
 pub type ChunkedList<Item: Copy> {
   chunks: List<Chunk<Item>>,
   peak_size: Int = 0,  // The largest size before any removal, since spare room was last freed.
-  pub readonly items: ProofOnly<List<Item>>,
 } where every index in 0..chunks.size { is_numbered(chunks, index, chunks.size) }
-  claim are_chunks_of(@chunks, @items)
-
   // So whatever a list has been through, it has at most three times the chunks of a new one.
   claim every index in 0..@chunks.size - 1 { @chunks[index].items.size >= chunk_minimum }
+
+// The plain list that the chunks stand for. Callers' proofs only have to know this.
+//
+// It isn't a ProofOnly field, since Stet can't prove a claim about one for a constant that sorts
+// texts, and that would stop an importer's release.
+pub spec fn ChunkedList.items(self) -> [Item] {
+  opaque
+
+  claim are_chunks_of(@chunks, result)
+
+  joined(@chunks, @chunks.size)
+}
 
 // A List has room for 2^48 chunks, so no index can come near this limit.
 type Position = Int where 0 <= it <= 1 << 60
@@ -53,7 +60,7 @@ inline fn is_numbered<Item: Copy>(chunks: [Chunk<Item>], index: Int, count: Int)
 }
 
 pub fn ChunkedList.of(take items: List<Item>) -> ChunkedList<Item> {
-  claim identical(result.items, old items)
+  claim identical(result.items(), old items)
 
   spec all = items
   var chunks = List<Chunk<Item>>()
@@ -71,30 +78,30 @@ pub fn ChunkedList.of(take items: List<Item>) -> ChunkedList<Item> {
     }
   }
 
-  ChunkedList { chunks, items: proof_only(all) }
+  ChunkedList { chunks }
 }
 
 pub fn ChunkedList.size(self) -> Int {
-  claim result == @items.size
+  claim result == @items().size
 
   end_of(@chunks, @chunks.size)
 }
 
 pub fn ChunkedList.item(self, at: Int) -> read Item {
   require 0 <= at < @size()
-  claim identical(result, @items[at])
+  claim identical(result, @items()[at])
 
   chunk = @chunks[chunk_at(@chunks, at)]
   chunk.items[at - chunk.start]
 }
 
 pub fn ChunkedList.list(self) -> List<Item> {
-  claim identical(result, @items)
+  claim identical(result, @items())
 
   var items = List<Item>()
   for index, chunk in @chunks {
     invariant items.size == if index == 0 { 0 } else { @chunks[index - 1].end() }
-    invariant identical(items, @items[..items.size])
+    invariant identical(items, @items()[..items.size])
 
     items.extend(chunk.items)
   }
@@ -104,16 +111,16 @@ pub fn ChunkedList.list(self) -> List<Item> {
 
 // `f` of each item, in order. The items aren't copied, so a result may borrow from one.
 pub fn ChunkedList.map<Item, U, E>(self, f: fn(Item) -> U fails E) -> List<U> fails E {
-  claim if succeeds { result.size == @items.size }
+  claim if succeeds { result.size == @items().size }
   claim if succeeds {
-    every at, item in @items { f(item) returns made and identical(result[at], made) }
+    every at, item in @items() { f(item) returns made and identical(result[at], made) }
   }
 
   var results = List<U>()
   for index, chunk in @chunks {
     invariant results.size == if index == 0 { 0 } else { @chunks[index - 1].end() }
     invariant every at in 0..results.size {
-      f(@items[at]) returns made and identical(results[at], made)
+      f(@items()[at]) returns made and identical(results[at], made)
     }
 
     results.append(chunk.items.map(f))
@@ -125,8 +132,8 @@ pub fn ChunkedList.map<Item, U, E>(self, f: fn(Item) -> U fails E) -> List<U> fa
 // How many items pass the test, if those all come before the rest. It's a binary search.
 pub fn ChunkedList.partition_point(self, passes: pure fn(Item) -> Bool) -> Int {
   claim 0 <= result <= @size()
-  claim result == 0 or passes(@items[result - 1])
-  claim result == @items.size or not passes(@items[result])
+  claim result == 0 or passes(@items()[result - 1])
+  claim result == @items().size or not passes(@items()[result])
 
   passed = @chunks.partition_point(chunk => passes(chunk.items[chunk.items.size - 1]))
   chunk = @chunks.get(passed) else return @size()
@@ -136,12 +143,15 @@ pub fn ChunkedList.partition_point(self, passes: pure fn(Item) -> Bool) -> Int {
 // Replaces the items from `from` up to but not including `to`. It's meant for a few new items.
 pub fn ChunkedList.replace(edit self, from: Int, to: Int, take items: List<Item>) {
   require 0 <= from <= to <= @size()
-  claim identical(@items, (old @items)[..from] + old items + (old @items)[to..])
+  claim identical(@items(), (old @items())[..from] + old items + (old @items())[to..])
 
   if from < to { @remove_range(from, to) }
   for offset, item in take items {
     // The new items that are done lie where the old ones were.
-    invariant identical(@items, (old @items)[..from] + (old items)[..offset] + (old @items)[to..])
+    invariant identical(
+      @items(),
+      (old @items())[..from] + (old items)[..offset] + (old @items())[to..],
+    )
     invariant from + offset <= @size()
 
     @insert(from + offset, item)
@@ -151,18 +161,18 @@ pub fn ChunkedList.replace(edit self, from: Int, to: Int, take items: List<Item>
 fn ChunkedList.insert(edit self, at: Int, take item: Item) {
   require 0 <= at <= @size()
   claim @size() > at
-  claim identical(@items, (old @items)[..at] + [old item] + (old @items)[at..])
+  claim identical(@items(), (old @items())[..at] + [old item] + (old @items())[at..])
 
   if @chunks.is_empty() {
-    @items = proof_only([item])
     @chunks.push(Chunk { start: 0, items: [item] })
     return
   }
 
+  spec wanted = @items()[..at] + [item] + @items()[at..]
   index = make_room_at(edit @chunks, at)
-  @items = proof_only(@items[..at] + [item] + @items[at..])
   @chunks[index].items.insert(at - @chunks[index].start, item)
   renumber(edit @chunks, index + 1)
+  proof chunks_decide_the_items(self, wanted)
 }
 
 // The index of a chunk that can take an item at `at`. If the one that's there is full, it's split.
@@ -179,7 +189,7 @@ inline fn make_room_at<Item: Copy>(edit chunks: List<Chunk<Item>>, at: Int) -> I
 fn ChunkedList.remove_range(edit self, from: Int, to: Int) {
   require 0 <= from <= to <= @size()
   claim @size() >= from
-  claim identical(@items, (old @items)[..from] + (old @items)[to..])
+  claim identical(@items(), (old @items())[..from] + (old @items())[to..])
 
   @peak_size = max(@peak_size, @size())
   var end = to
@@ -187,7 +197,7 @@ fn ChunkedList.remove_range(edit self, from: Int, to: Int) {
     // The items from `end` up to `to` are gone. Each pass takes a part of one chunk, or a run of
     // whole ones, so that the later chunks are only renumbered a few times.
     invariant from <= end <= to and end <= @size()
-    invariant identical(@items, (old @items)[..end] + (old @items)[to..])
+    invariant identical(@items(), (old @items())[..end] + (old @items())[to..])
     decreases end - from
 
     index = chunk_at(@chunks, end - 1)
@@ -208,11 +218,15 @@ fn ChunkedList.remove_range(edit self, from: Int, to: Int) {
 fn ChunkedList.remove_chunks(edit self, first: Int, last: Int) {
   require 0 <= first <= last < @chunks.size
   claim @size() >= old @chunks[first].start
-  claim identical(@items, old (@items[..@chunks[first].start] + @items[@chunks[last].end()..]))
+  claim identical(
+    @items(),
+    old (@items()[..@chunks[first].start] + @items()[@chunks[last].end()..]),
+  )
 
-  @items = proof_only(@items[..@chunks[first].start] + @items[@chunks[last].end()..])
+  spec wanted = @items()[..@chunks[first].start] + @items()[@chunks[last].end()..]
   @chunks.remove_range(first, last + 1)
   renumber(edit @chunks, first)
+  proof chunks_decide_the_items(self, wanted)
 }
 
 fn ChunkedList.remove_from_chunk(edit self, index: Int, from: Int, to: Int) {
@@ -220,16 +234,17 @@ fn ChunkedList.remove_from_chunk(edit self, index: Int, from: Int, to: Int) {
   require @chunks[index].start <= from < to <= @chunks[index].end()
   require to - from < @chunks[index].items.size
   claim @size() >= from
-  claim identical(@items, (old @items)[..from] + (old @items)[to..])
+  claim identical(@items(), (old @items())[..from] + (old @items())[to..])
 
+  spec wanted = @items()[..from] + @items()[to..]
   start = @chunks[index].start
-  @items = proof_only(@items[..from] + @items[to..])
   @chunks[index].items.remove_range(from - start, to - start)
   if @chunks[index].items.size < chunk_minimum and index + 1 < @chunks.size {
     refill(edit @chunks, index)
   }
 
   renumber(edit @chunks, index + 1)
+  proof chunks_decide_the_items(self, wanted)
 }
 
 // Moves the next chunk's items into a short one. If they won't all fit, it's filled halfway.
@@ -248,7 +263,7 @@ inline fn refill<Item: Copy>(edit chunks: List<Chunk<Item>>, index: Int) {
 // A List keeps its memory as it shrinks. The other chunks are too full to have much to spare.
 fn ChunkedList.free_spare_room(edit self) {
   claim @size() == old @size()
-  claim identical(@items, old @items)
+  claim identical(@items(), old @items())
 
   // This does what `shrink_to_fit` would, in a way that the check of the `where` can follow.
   @chunks = @chunks.split_off(0)
@@ -311,4 +326,20 @@ spec fn are_shifted<Item: Copy>(
     and (not had_no_gaps or every index in first..next {
       after[index].start - before[index].start == end_of(before, first) - before[first].start
     })
+}
+
+// The items of the first `count` chunks, end to end.
+spec fn joined<Item: Copy>(chunks: [Chunk<Item>], count: Int) -> [Item] {
+  require 0 <= count <= chunks.size
+  claim if every index in 0..count { chunks[index].start == end_of(chunks, index) } {
+    are_chunks_of(chunks[..count], result)
+  }
+
+  if count == 0 { [] } else { joined(chunks, count - 1) + chunks[count - 1].items }
+}
+
+// Every index falls in some chunk, so only one plain list can match them.
+proof fn chunks_decide_the_items<Item: Copy>(list: ChunkedList<Item>, items: [Item]) {
+  require are_chunks_of(list.chunks, items)
+  claim identical(list.items(), items)
 }

@@ -16,7 +16,7 @@ pub type RangeSetBy<T: Copy, O: Order<T>> { stored: ChunkedList<Stretch<T, O>> }
 //
 // Each call that makes or changes a set claims this. As a claim on the type, or a `proved require`,
 // it would have to be proved again by each importer's release, which can fail at their own types.
-pub spec fn RangeSetBy.is_valid(self) -> Bool { is_total<T, O>() and are_pieces(@stored.items) }
+pub spec fn RangeSetBy.is_valid(self) -> Bool { is_total<T, O>() and are_pieces(@stored.items()) }
 
 // The cuts of a range that isn't empty. Sets keep these in place of ranges, since Stet can't prove
 // ChunkedList's claims for an item type whose own claim asks an Order, as RangeBy's does.
@@ -39,7 +39,7 @@ SeekError is Shown {
 // How the pieces are chunked depends on how the set came about, so the fields can't be compared.
 RangeSetBy<T: Equal + Copy, O: Order<T>> is Equal {
   fn equals(self, other: Self) -> Bool {
-    claim result == (@stored.items == other.stored.items)
+    claim result == (@stored.items() == other.stored.items())
 
     if @piece_count() != other.piece_count() { return false }
     for at in 0..@piece_count() {
@@ -79,7 +79,7 @@ pub fn RangeSetBy.of(take ranges: List<RangeBy<T, O>>) -> RangeSetBy<T, O> {
   }
 
   claim if is_total<T, O>() {
-    every piece in result.stored.items {
+    every piece in result.stored.items() {
       is_earliest_lower(old ranges, piece.lower) and is_earliest_upper(old ranges, piece.upper)
     }
   }
@@ -120,7 +120,7 @@ pub fn RangeSetBy.of(take ranges: List<RangeBy<T, O>>) -> RangeSetBy<T, O> {
 pub fn RangeSetBy.pieces(self) -> List<RangeBy<T, O>> {
   claim result.size == @piece_count()
   claim if @is_valid() {
-    every at, piece in result { @stored.items[at].is_range(piece) }
+    every at, piece in result { @stored.items()[at].is_range(piece) }
   }
 
   claim if @is_valid() { result.all(piece => not piece.is_empty()) }
@@ -145,7 +145,7 @@ pub fn RangeSetBy.is_empty(self) -> Bool {
     result == every cut: Cut<T, O> { not @covers(cut) }
   }
 
-  prove if @is_valid() and @piece_count() > 0 { @covers(@stored.items[0].lower) }
+  prove if @is_valid() and @piece_count() > 0 { @covers(@stored.items()[0].lower) }
 
   @piece_count() == 0
 }
@@ -154,7 +154,7 @@ pub fn RangeSetBy.is_empty(self) -> Bool {
 pub fn RangeSetBy.span(self) -> RangeBy<T, O> {
   claim if @is_valid() {
     every outer: RangeBy<T, O> {
-      outer.encloses(result) == @stored.items.all(piece => piece.is_inside(outer))
+      outer.encloses(result) == @stored.items().all(piece => piece.is_inside(outer))
     }
   }
 
@@ -175,7 +175,7 @@ pub fn RangeSetBy.contains(self, value: T) -> Bool {
 pub fn RangeSetBy.piece_containing(self, value: T) -> RangeBy<T, O>? {
   claim if @is_valid() { (result is none) == not @contains(value) }
   claim if @is_valid() and result is some(found) {
-    found.contains(value) and @stored.items.any(piece => piece.is_range(found))
+    found.contains(value) and @stored.items().any(piece => piece.is_range(found))
   }
 
   at = @count_below_value(value)
@@ -190,9 +190,9 @@ pub fn RangeSetBy.intersects(self, range: RangeBy<T, O>) -> Bool {
   }
 
   at = @count_below(range.lower)
-  prove if @is_valid() and at < @piece_count() and @stored.items[at].lower.is_below(range.upper) {
-    @covers(range.lower.max(@stored.items[at].lower))
-      and range.covers(range.lower.max(@stored.items[at].lower))
+  prove if @is_valid() and at < @piece_count() and @stored.items()[at].lower.is_below(range.upper) {
+    @covers(range.lower.max(@stored.items()[at].lower))
+      and range.covers(range.lower.max(@stored.items()[at].lower))
   }
 
   at < @piece_count() and @stored.item(at).lower.is_below(range.upper)
@@ -218,14 +218,14 @@ pub fn RangeSetBy.encloses(self, range: RangeBy<T, O>) -> Bool {
 pub fn RangeSetBy.seek_forward(self, value: T) -> T fails SeekError {
   claim if @is_valid() and @contains(value) { succeeds and identical(result, value) }
   claim if @is_valid() {
-    (fails :no_piece) == @stored.items.all(piece => not piece.upper.is_above_value(value))
+    (fails :no_piece) == @stored.items().all(piece => not piece.upper.is_above_value(value))
   }
 
   // From outside the set, it's the next piece's lower end that decides.
   claim if @is_valid() {
-    every at, next in @stored.items {
+    every at, next in @stored.items() {
       if next.lower.is_above_value(value)
-          and (at == 0 or not @stored.items[at - 1].upper.is_above_value(value)) {
+          and (at == 0 or not @stored.items()[at - 1].upper.is_above_value(value)) {
         if next.lower is :before(low) {
           succeeds and identical(result, low)
         } else {
@@ -256,13 +256,13 @@ pub fn RangeSetBy.seek_forward(self, value: T) -> T fails SeekError {
 pub fn RangeSetBy.seek_backward(self, value: T) -> T fails SeekError {
   claim if @is_valid() and @contains(value) { succeeds and identical(result, value) }
   claim if @is_valid() {
-    (fails :no_piece) == @stored.items.all(piece => piece.lower.is_above_value(value))
+    (fails :no_piece) == @stored.items().all(piece => piece.lower.is_above_value(value))
   }
 
   claim if @is_valid() {
-    every at, previous in @stored.items {
+    every at, previous in @stored.items() {
       if not previous.upper.is_above_value(value)
-          and (at + 1 == @piece_count() or @stored.items[at + 1].lower.is_above_value(value)) {
+          and (at + 1 == @piece_count() or @stored.items()[at + 1].lower.is_above_value(value)) {
         if previous.upper is :after(high) {
           succeeds and identical(result, high)
         } else {
@@ -301,12 +301,12 @@ pub fn RangeSetBy.covered_part(self, window: RangeBy<T, O>) -> RangeSetBy<T, O> 
     }
   }
 
-  claim if @is_valid() { keeps_ends_of(result.stored.items, @stored.items) }
+  claim if @is_valid() { keeps_ends_of(result.stored.items(), @stored.items()) }
 
   var pieces = @pieces_intersecting(window)
-  prove if @is_valid() { keeps_ends_of(pieces, @stored.items) }
+  prove if @is_valid() { keeps_ends_of(pieces, @stored.items()) }
   prove if @is_valid() and pieces.size > 0 and pieces[0].lower.is_below(window.lower) {
-    every own in @stored.items {
+    every own in @stored.items() {
       not coincide(own.lower, window.lower) and not coincide(own.upper, window.lower)
     }
   }
@@ -314,7 +314,7 @@ pub fn RangeSetBy.covered_part(self, window: RangeBy<T, O>) -> RangeSetBy<T, O> 
   prove if @is_valid()
       and pieces.size > 0
       and window.upper.is_below(pieces[pieces.size - 1].upper) {
-    every own in @stored.items {
+    every own in @stored.items() {
       not coincide(own.lower, window.upper) and not coincide(own.upper, window.upper)
     }
   }
@@ -346,7 +346,8 @@ pub fn RangeSetBy.free_part(self, window: RangeBy<T, O>) -> RangeSetBy<T, O> {
   }
 
   claim if @is_valid() {
-    keeps_end(result.stored.items, window.lower) and keeps_end(result.stored.items, window.upper)
+    keeps_end(result.stored.items(), window.lower)
+      and keeps_end(result.stored.items(), window.upper)
   }
 
   RangeSetBy { stored: ChunkedList.of(gaps(@pieces_intersecting(window), window)) }
@@ -366,7 +367,7 @@ pub fn RangeSetBy.add(edit self, take range: RangeBy<T, O>) {
     }
   }
 
-  claim if (old self).is_valid() { keeps_ends_of(@stored.items, old @stored.items) }
+  claim if (old self).is_valid() { keeps_ends_of(@stored.items(), old @stored.items()) }
 
   if range.is_empty() { return }
 
@@ -383,14 +384,14 @@ pub fn RangeSetBy.add(edit self, take range: RangeBy<T, O>) {
     if not @stored.item(to - 1).upper.is_below(upper) { upper = @stored.item(to - 1).upper }
   }
 
-  spec pieces = @stored.items
+  spec pieces = @stored.items()
   spec joined = [Stretch { lower, upper }]
   prove if @is_valid() {
     fit_between(pieces, from, to, joined) and keeps_ends_of(joined, pieces)
   }
 
   @stored.replace(from, to, [Stretch { lower, upper }])
-  proof replacing_keeps_the_rules(pieces, from, to, joined, @stored.items)
+  proof replacing_keeps_the_rules(pieces, from, to, joined, @stored.items())
 }
 
 pub fn RangeSetBy.remove(edit self, take range: RangeBy<T, O>) {
@@ -406,7 +407,7 @@ pub fn RangeSetBy.remove(edit self, take range: RangeBy<T, O>) {
     }
   }
 
-  claim if (old self).is_valid() { keeps_ends_of(@stored.items, old @stored.items) }
+  claim if (old self).is_valid() { keeps_ends_of(@stored.items(), old @stored.items()) }
 
   (from, to) = @intersecting(range)
   if from == to { return }
@@ -415,14 +416,14 @@ pub fn RangeSetBy.remove(edit self, take range: RangeBy<T, O>) {
   (lower, upper) = (@stored.item(from).lower, @stored.item(to - 1).upper)
   if lower.is_below(range.lower) { left.push(Stretch { lower, upper: range.lower }) }
   if range.upper.is_below(upper) { left.push(Stretch { lower: range.upper, upper }) }
-  spec pieces = @stored.items
+  spec pieces = @stored.items()
   spec parts = left
   prove if @is_valid() {
     fit_between(pieces, from, to, parts) and keeps_ends_of(parts, pieces)
   }
 
   @stored.replace(from, to, left)
-  proof replacing_keeps_the_rules(pieces, from, to, parts, @stored.items)
+  proof replacing_keeps_the_rules(pieces, from, to, parts, @stored.items())
 }
 
 // The values that aren't in the set.
@@ -456,7 +457,7 @@ pub fn RangeSetBy.union(self, other: RangeSetBy<T, O>) -> RangeSetBy<T, O> {
     }
   }
 
-  claim if are_valid { keeps_ends_of(result.stored.items, @stored.items) }
+  claim if are_valid { keeps_ends_of(result.stored.items(), @stored.items()) }
 
   RangeSetBy { stored: ChunkedList.of(unite(@stored.list(), other.stored.list())) }
 }
@@ -476,7 +477,7 @@ pub fn RangeSetBy.intersection(self, other: RangeSetBy<T, O>) -> RangeSetBy<T, O
     }
   }
 
-  claim if are_valid { keeps_ends_of(result.stored.items, @stored.items) }
+  claim if are_valid { keeps_ends_of(result.stored.items(), @stored.items()) }
 
   RangeSetBy { stored: ChunkedList.of(without(@stored.list(), invert(other.stored.list()))) }
 }
@@ -498,7 +499,7 @@ pub fn RangeSetBy.difference(self, other: RangeSetBy<T, O>) -> RangeSetBy<T, O> 
     }
   }
 
-  claim if are_valid { keeps_ends_of(result.stored.items, @stored.items) }
+  claim if are_valid { keeps_ends_of(result.stored.items(), @stored.items()) }
 
   RangeSetBy { stored: ChunkedList.of(without(@stored.list(), other.stored.list())) }
 }
@@ -528,9 +529,9 @@ internal fn RangeSetBy.converted_pieces<T, O, U: Copy, P: Order<U>, E>(
   self,
   f: fn(T) -> U fails E,
 ) -> List<RangeBy<U, P>> fails E {
-  claim if succeeds { result.size == @stored.items.size }
+  claim if succeeds { result.size == @stored.items().size }
   claim if @is_valid() and succeeds {
-    every at, piece in @stored.items { identical(result[at], piece.range().convert_by<U, P>(f)) }
+    every at, piece in @stored.items() { identical(result[at], piece.range().convert_by<U, P>(f)) }
   }
 
   // Going through `pieces()` would make a copy, which a new end such as a Str couldn't borrow from.
@@ -546,13 +547,13 @@ fn RangeSetBy.pieces_intersecting(self, window: RangeBy<T, O>) -> List<Stretch<T
   }
 
   claim every piece in result {
-    any own in @stored.items { identical(piece, own) }
+    any own in @stored.items() { identical(piece, own) }
   }
 
   var pieces = List<Stretch<T, O>>()
   (from, to) = @intersecting(window)
   for at in from..to {
-    invariant identical(pieces, @stored.items[from..at])
+    invariant identical(pieces, @stored.items()[from..at])
 
     pieces.push(@stored.item(at))
   }
@@ -564,7 +565,7 @@ fn RangeSetBy.pieces_intersecting(self, window: RangeBy<T, O>) -> List<Stretch<T
 fn RangeSetBy.intersecting(self, range: RangeBy<T, O>) -> (Int, Int) {
   claim 0 <= result.0 <= result.1 <= @piece_count()
   claim if @is_valid() {
-    every at, piece in @stored.items {
+    every at, piece in @stored.items() {
       (result.0 <= at < result.1)
         == (range.lower.is_below(piece.upper) and piece.lower.is_below(range.upper))
     }
@@ -610,12 +611,12 @@ proof fn replacing_keeps_the_rules<T: Copy, O: Order<T>>(
 // Ranges that already ascend with gaps become a set's pieces, one for one.
 internal proof fn apart_ranges_are_the_pieces<T: Copy, O: Order<T>>(ranges: List<RangeBy<T, O>>) {
   claim if is_total<T, O>() and are_apart(ranges) {
-    if RangeSetBy<T, O>.of(ranges) returns set { are_ranges(set.stored.items, ranges) }
+    if RangeSetBy<T, O>.of(ranges) returns set { are_ranges(set.stored.items(), ranges) }
   }
 
   if is_total<T, O>() and are_apart(ranges) {
     if RangeSetBy<T, O>.of(ranges) returns set {
-      apart_ranges_stay(ranges, set.stored.items, ranges.size + 1)
+      apart_ranges_stay(ranges, set.stored.items(), ranges.size + 1)
     }
   }
 }
@@ -660,7 +661,7 @@ proof fn apart_ranges_stay<T: Copy, O: Order<T>>(
 
 // The claims above are written in these terms, and in those of sweeps.stet.
 
-spec fn RangeSetBy.covers(self, cut: Cut<T, O>) -> Bool { cover(@stored.items, cut) }
+spec fn RangeSetBy.covers(self, cut: Cut<T, O>) -> Bool { cover(@stored.items(), cut) }
 
 spec fn Stretch.is_range(self, range: RangeBy<T, O>) -> Bool {
   identical(@lower, range.lower) and identical(@upper, range.upper)
