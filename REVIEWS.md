@@ -1,4 +1,5 @@
 # Reviews
+Bugs 1 to 4 have since been fixed, and the owner has decided questions 1 to 9: the answers stay as they are.
 
 ## 2027-01-06, at 48467d3
 I found two bugs, and no wrong answer. I called the package from programs that added it by `stet add`, and built and released them. These all behaved as README.md says:
