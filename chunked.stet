@@ -99,13 +99,7 @@ pub fn ChunkedList.list(self) -> List<Item> {
   claim identical(result, @items())
 
   var items = List<Item>()
-  for index, chunk in @chunks {
-    invariant items.size == if index == 0 { 0 } else { @chunks[index - 1].end() }
-    invariant identical(items, @items()[..items.size])
-
-    items.extend(chunk.items)
-  }
-
+  for chunk in @chunks { items.extend(chunk.items) }
   items
 }
 
@@ -152,6 +146,8 @@ pub fn ChunkedList.replace(edit self, from: Int, to: Int, take items: List<Item>
       @items(),
       (old @items())[..from] + (old items)[..offset] + (old @items())[to..],
     )
+
+    // This is why the next insertion is in range.
     invariant from + offset <= @size()
 
     @insert(from + offset, item)
@@ -288,7 +284,11 @@ fn renumber<Item: Copy>(edit chunks: List<Chunk<Item>>, first: Int) {
   var start = end_of(chunks, first)
   for next in first..chunks.size {
     invariant start == end_of(chunks, next) and start >= old end_of(chunks, first)
+
+    // The chunks before `next` are done.
     invariant every index in 0..next { is_numbered(chunks, index, next) }
+
+    // Only their starts have changed.
     invariant are_shifted(old chunks, chunks, first, next)
 
     chunks[next].start = start

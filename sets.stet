@@ -88,6 +88,8 @@ pub fn RangeSetBy.of(take ranges: List<RangeBy<T, O>>) -> RangeSetBy<T, O> {
   spec var sources: List<Int> = []
   for at, range in take ranges {
     invariant none_is_empty(given)
+
+    // Leaving out the empty ranges loses nothing.
     invariant every cut: Cut<T, O> {
       cover(given, cut) == any done in 0..at { (old ranges)[done].covers(cut) }
     }
@@ -144,8 +146,6 @@ pub fn RangeSetBy.is_empty(self) -> Bool {
   claim if @is_valid() {
     result == every cut: Cut<T, O> { not @covers(cut) }
   }
-
-  prove if @is_valid() and @piece_count() > 0 { @covers(@stored.items()[0].lower) }
 
   @piece_count() == 0
 }
