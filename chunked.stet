@@ -194,7 +194,9 @@ fn ChunkedList.remove_range(edit self, from: Int, to: Int) {
     // whole ones, so that the later chunks are only renumbered a few times.
     invariant from <= end <= to and end <= @size()
     invariant identical(@items(), (old @items())[..end] + (old @items())[to..])
-    decreases end - from
+
+    // `end` falls on every pass, but the compiler's own check can't see that for a run of chunks.
+    decreases (@chunks.size, end - from)
 
     index = chunk_at(@chunks, end - 1)
     if from <= @chunks[index].start and end == @chunks[index].end() {
@@ -213,7 +215,7 @@ fn ChunkedList.remove_range(edit self, from: Int, to: Int) {
 
 fn ChunkedList.remove_chunks(edit self, first: Int, last: Int) {
   require 0 <= first <= last < @chunks.size
-  claim @size() >= old @chunks[first].start
+  claim @size() >= old @chunks[first].start and @chunks.size < old @chunks.size
   claim identical(
     @items(),
     old (@items()[..@chunks[first].start] + @items()[@chunks[last].end()..]),
@@ -229,7 +231,7 @@ fn ChunkedList.remove_from_chunk(edit self, index: Int, from: Int, to: Int) {
   require 0 <= index < @chunks.size
   require @chunks[index].start <= from < to <= @chunks[index].end()
   require to - from < @chunks[index].items.size
-  claim @size() >= from
+  claim @size() >= from and @chunks.size <= old @chunks.size
   claim identical(@items(), (old @items())[..from] + (old @items())[to..])
 
   spec wanted = @items()[..from] + @items()[to..]
