@@ -1,7 +1,7 @@
 # Notes
 
 ## Open questions about the spec
-None.
+- Does rule 15 cover a program whose own claim relies on a set's rules? The ticket has no such case. Most of those release, but not in an order by `unicode.name_key`. For now that's a limit, and README.md gives the way round it.
 
 ## Rules that must always hold
 1. A range holds just the values between its ends. It's empty just when its lower cut isn't before its upper cut, so the open range between 1 and 2 isn't empty.

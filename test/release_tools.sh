@@ -74,3 +74,27 @@ fn main() {
   Console.print(names.seek_forward("Abe"))
 }
 STET
+
+# Stet can't prove this claim in such an order, so it's left to tests, as README.md advises.
+expect_tool_to_print 'true' <<'STET'
+import local/cutrange { Order, RangeBy, RangeSetBy }
+import unicode
+
+type ByName {}
+
+ByName is Order<Text> {
+  fn is_before(a: Text, b: Text) -> Bool { unicode.name_key(a) < unicode.name_key(b) }
+}
+
+fn invite(edit names: RangeSetBy<Text, ByName>, name: Text) {
+  tested claim if (old names).is_valid() and (old names).contains("ann") { names.contains("ann") }
+
+  names.add(RangeBy<Text, ByName>.point(name))
+}
+
+fn main() {
+  var names = RangeSetBy<Text, ByName>.of([RangeBy<Text, ByName>.point("ann")])
+  invite(edit names, "Eve")
+  Console.print("{names.contains("ANN") and names.contains("eve")}")
+}
+STET
