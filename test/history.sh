@@ -1,10 +1,10 @@
 #!/bin/sh
-# Runs bench/history.stet in an optimized build, which is what its time limits are for.
+# Runs tests/history.stet in an optimized build, which is what its time limits are for.
 
 set -eu
 
 scratch=$(mktemp -d)
 trap 'rm -rf "$scratch"' EXIT
 
-stet build bench/history.stet -o "$scratch/history"
+stet build tests/history.stet -o "$scratch/history"
 "$scratch/history"

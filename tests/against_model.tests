@@ -1,8 +1,8 @@
 // Compares every operation with the model, for orders and types other than small integers.
 
 import cutrange { Natural, Order }
-import ../model { samples }
-import ../scale { Scale }
+import ./support/model { samples }
+import ./support/scale { Scale }
 
 type Descending {}
 

@@ -2,7 +2,7 @@
 
 import cutrange { Natural, Range }
 import time { Date }
-import ../scale { Scale }
+import ./support/scale { Scale }
 
 type Dates = Range<Date>
 

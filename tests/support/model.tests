@@ -4,7 +4,7 @@
 // has members just when it isn't empty. Four places are enough to arrange the ends of two ranges
 // in every possible way.
 
-import ./cutrange { End, Relation }
+import cutrange { End, Relation }
 
 const places = [0, 2, 4, 6]
 

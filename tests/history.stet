@@ -1,4 +1,6 @@
 // Puts sets through many changes, and fails if that leaves them wrong, slow or large.
+//
+// test/history.sh builds and runs this. Anywhere in test/, Stet would take it for a script.
 
 import cutrange { Range, RangeSet }
 import random

@@ -1,5 +1,8 @@
-import ./model { probes }
-import ./scale { Scale }
+// Ranges of small integers: each call is compared with the model, and then shown by examples.
+
+import cutrange { ClampError, Natural, Range }
+import ./support/model { probes }
+import ./support/scale { Scale }
 
 type Ints = Range<Int>
 

@@ -1,6 +1,6 @@
 // Compares ranges and sets of any type, in any order, with the model.
 
-import ./cutrange { End, Order, RangeBy, RangeSetBy, Relation, SeekError }
+import cutrange { End, Order, RangeBy, RangeSetBy, Relation, SeekError }
 import ./model { Sample, are_related, moves, probes, runs, sample_of, samples, subsets }
 
 // The values that stand for the model's probes, from least to greatest. Each group is of values
