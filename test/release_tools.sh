@@ -58,16 +58,21 @@ fn is_allowed(path: Text) -> Bool {
 fn main() { Console.print("{is_allowed("sys/log")} {is_allowed("user/ann")}") }
 STET
 
-# The set's order calls a lot of other code.
-expect_tool_to_print 'ann' <<'STET'
-import local/cutrange { Order, RangeBy, RangeSetBy }
+# The last two tools use this order, which calls a lot of other code.
+cat > src/by_name.stet <<'STET'
+import local/cutrange { Order }
 import unicode
 
-type ByName {}
+pub type ByName {}
 
-ByName is Order<Text> {
+pub ByName is Order<Text> {
   fn is_before(a: Text, b: Text) -> Bool { unicode.name_key(a) < unicode.name_key(b) }
 }
+STET
+
+expect_tool_to_print 'ann' <<'STET'
+import local/cutrange { RangeBy, RangeSetBy }
+import ./by_name { ByName }
 
 fn main() {
   names = RangeSetBy<Text, ByName>.of([RangeBy<Text, ByName>.closed("ann", "eve")])
@@ -77,14 +82,8 @@ STET
 
 # Stet can't prove this claim in such an order, so it's left to tests, as README.md advises.
 expect_tool_to_print 'true' <<'STET'
-import local/cutrange { Order, RangeBy, RangeSetBy }
-import unicode
-
-type ByName {}
-
-ByName is Order<Text> {
-  fn is_before(a: Text, b: Text) -> Bool { unicode.name_key(a) < unicode.name_key(b) }
-}
+import local/cutrange { RangeBy, RangeSetBy }
+import ./by_name { ByName }
 
 fn invite(edit names: RangeSetBy<Text, ByName>, name: Text) {
   tested claim if (old names).is_valid() and (old names).contains("ann") { names.contains("ann") }

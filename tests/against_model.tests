@@ -2,13 +2,8 @@
 
 import cutrange { Natural, Order }
 import ./support/model { samples }
+import ./support/orders { Descending, IgnoringCase }
 import ./support/scale { Scale }
-
-type Descending {}
-
-Descending is Order<Int> {
-  fn is_before(a: Int, b: Int) -> Bool { a > b }
-}
 
 test "an order that's the reverse of < agrees with the model" {
   scale = Scale<Int, Descending>.without_ties([9, 8, 7, 6, 5, 4, 3, 2, 1])
@@ -28,12 +23,6 @@ test "an order on a type with no < agrees with the model" {
   scale = Scale<Card, AceLow>.without_ties(cards)
   scale.compare_everything()
   scale.compare_sets()
-}
-
-type IgnoringCase {}
-
-IgnoringCase is Order<Text> {
-  fn is_before(a: Text, b: Text) -> Bool { a.lower_ascii() < b.lower_ascii() }
 }
 
 fn names_with_ties() -> Scale<Text, IgnoringCase> {

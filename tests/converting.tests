@@ -1,15 +1,11 @@
 // Examples of converting, as an importer does it.
 
-import cutrange { End, Order, Range, RangeBy, RangeSet, RangeSetBy }
+import cutrange { End, Range, RangeBy, RangeSet, RangeSetBy }
 import time { Date }
+import ./support/orders { Descending, IgnoringCase }
 
 type Ints = Range<Int>
 type IntSet = RangeSet<Int>
-type Descending {}
-
-Descending is Order<Int> {
-  fn is_before(a: Int, b: Int) -> Bool { a > b }
-}
 
 expect Ints.closed_open(9, 17).convert(hours => hours * 60) == Ints.closed_open(540, 1020)
 expect Ints.open_closed(1, 2).convert(hours => hours * 60) == Ints.open_closed(60, 120)
@@ -176,12 +172,6 @@ test "a shifted set holds just the shifted values" (ends: List<(End<i8>, End<i8>
 }
 
 // The rest are README.md's warnings, each with what it says to do instead.
-
-type IgnoringCase {}
-
-IgnoringCase is Order<Text> {
-  fn is_before(a: Text, b: Text) -> Bool { a.lower_ascii() < b.lower_ascii() }
-}
 
 fn user_key(name: Text) -> Text { "user/{name}" }
 

@@ -1,6 +1,7 @@
 // Examples of sets, as an importer uses them.
 
-import cutrange { Order, Range, RangeBy, RangeSet, RangeSetBy, SeekError }
+import cutrange { Range, RangeBy, RangeSet, RangeSetBy, SeekError }
+import ./support/orders { Descending, IgnoringCase }
 
 type Ints = Range<Int>
 type IntSet = RangeSet<Int>
@@ -103,12 +104,6 @@ test "no ranges make the empty set" {
   expect nothing.seek_backward(0) fails :no_piece
 }
 
-type IgnoringCase {}
-
-IgnoringCase is Order<Text> {
-  fn is_before(a: Text, b: Text) -> Bool { a.lower_ascii() < b.lower_ascii() }
-}
-
 type Names = RangeBy<Text, IgnoringCase>
 type NameSet = RangeSetBy<Text, IgnoringCase>
 
@@ -135,12 +130,6 @@ test "the covered part keeps the set's tied ends, and the free part keeps the wi
 test "a difference keeps the first set's tied ends" {
   taken = NameSet.of([Names.less_than("ANN"), Names.open("bob", "dan")])
   expect "{ann_to_eve().difference(taken)}" == `{[ann, bob], [dan, eve]}`
-}
-
-type Descending {}
-
-Descending is Order<Int> {
-  fn is_before(a: Int, b: Int) -> Bool { a > b }
 }
 
 type Countdown = RangeBy<Int, Descending>

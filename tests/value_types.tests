@@ -2,6 +2,7 @@
 
 import cutrange { End, Natural, Order, Range, RangeBy }
 import time { Date }
+import ./support/orders { IgnoringCase }
 
 // A variant has no `<`, so it needs an order of its own.
 type Weekday = monday | tuesday | wednesday | thursday | friday
@@ -17,12 +18,6 @@ test "a variant can be given an order" {
   expect Days.closed(:tuesday, :thursday).clamp(:friday) == :thursday
   expect "{Days.at_least(:monday).subtract(Days.point(:wednesday))}"
     == "two([monday, wednesday), (wednesday, +inf))"
-}
-
-type IgnoringCase {}
-
-IgnoringCase is Order<Text> {
-  fn is_before(a: Text, b: Text) -> Bool { a.lower_ascii() < b.lower_ascii() }
 }
 
 type Names = RangeBy<Text, IgnoringCase>
