@@ -49,6 +49,17 @@ test "converting a range passes on the function's failure" {
   expect Ints.closed(1, Int.max_value()).convert(add_one) fails Overflow { value: Int.max_value() }
 }
 
+test "if the function would fail on both ends, it's only called on the lower" {
+  var calls = 0
+  expect Ints.closed(1, 2).convert(n => {
+    calls += 1
+    if n > 0 { fail Overflow { value: n } }
+    n
+  }) fails Overflow { value: 1 }
+
+  expect calls == 1
+}
+
 test "a range converts from borrowed ends, and to them" {
   line = "apple melon"
   fruit = Range<Str>.closed_open(line[..5], line[6..])
@@ -152,6 +163,23 @@ test "converting a set stops at the function's failure, and passes it on" {
   }) fails Overflow { value: 13 }
 
   expect asked == [9, 12, 13]
+}
+
+test "converting a large set stops at a failure in its middle" {
+  var calls = 0
+  expect IntSet.of(List.filled_by(5000, n => Ints.point(n))).convert(n => {
+    calls += 1
+    if n == 3000 { fail Overflow { value: n } }
+    n
+  }) fails Overflow { value: 3000 }
+
+  expect calls == 6001
+}
+
+test "a piece that holds no value is carried over, and may then hold some" {
+  tens = IntSet.of([Ints.open(1, 2)]).convert(n => n * 10)
+  expect "{tens}" == `{(10, 20)}` and tens.contains(15)
+  expect "{tens.convert(n => n / 10)}" == `{(1, 2)}`
 }
 
 test "a set converts from borrowed ends, and to them" {

@@ -42,3 +42,17 @@ test "a large set agrees with a list of flags through many changes" {
 
   expect most_pieces > 3000
 }
+
+test "a large set can be emptied and used again, and its copy stays as it was" {
+  var set = RangeSet<Int>.of(List.filled_by(5000, n => Ints.point(n)))
+  kept = set
+  set.remove(Ints.open(0, 4999))
+  expect "{set}" == `{[0, 0], [4999, 4999]}`
+  expect set == RangeSet<Int>.of([Ints.point(0), Ints.point(4999)])
+  expect kept.piece_count() == 5000 and kept.contains(2500)
+
+  set.remove(set.span())
+  expect set == RangeSet<Int>.empty()
+  set.add(Ints.point(7))
+  expect "{set}" == `{[7, 7]}`
+}

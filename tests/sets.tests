@@ -116,6 +116,12 @@ test "of tied ends, a set keeps the earliest range's, and == tells them apart" {
   expect ann_to_eve() != NameSet.of([Names.closed("ANN", "EVE")])
 }
 
+test "an empty range supplies no end, and nor do many later ranges" {
+  first = [Names.closed_open("ann", "aNN"), Names.closed("bob", "Eve"), Names.closed("Ann", "bob")]
+  names = NameSet.of(first.list() + List.filled(3000, Names.closed("ANN", "EVE")))
+  expect "{names}" == `{[Ann, Eve]}`
+}
+
 test "adding keeps the set's tied ends" {
   var names = ann_to_eve()
   names.add(Names.closed("ANN", "EVE"))
@@ -154,4 +160,12 @@ test "a set can borrow its ends" {
   fruit = fruit.union(fruit.complement().covered_part(Range<Str>.point("fig")))
   expect "{fruit}" == `{[fig, fig], [me, melon), [plum, plum]}`
   expect fruit.seek_forward("kiwi") == "me"
+}
+
+test "the complement of every Int has two pieces, though they hold no value" {
+  beyond = IntSet.of([Ints.closed(Int.min_value(), Int.max_value())]).complement()
+  expect "{beyond}" == `{(-inf, -9223372036854775808), (9223372036854775807, +inf)}`
+  expect not beyond.is_empty() and "{beyond.span()}" == "(-inf, +inf)"
+  expect beyond.seek_forward(0) fails :open_end
+  expect beyond.seek_backward(0) fails :open_end
 }

@@ -1,6 +1,6 @@
 // Uses the package as an importer does, with values other than small integers.
 
-import cutrange { End, Natural, Order, Range, RangeBy }
+import cutrange { End, Natural, Order, Range, RangeBy, RangeSet }
 import time { Date }
 import ./support/orders { IgnoringCase }
 
@@ -59,6 +59,15 @@ test "a NaN can be an end, though such a range isn't == to itself" {
   expect nans.relation_to(Floats.point(nan)) == :equals and nans != Floats.point(nan)
 }
 
+test "a NaN can be a set's piece, though such a set isn't == to its copy" {
+  nan = 0.0 / 0.0
+  set = RangeSet<F64>.of([Floats.point(nan), Floats.closed(0.0, 1.0)])
+  expect set.piece_count() == 2 and set.contains(nan) and set.seek_forward(2.0).is_nan()
+
+  kept = copy set
+  expect set != kept and "{set.difference(kept)}" == `{}`
+}
+
 test "a tuple that holds a NaN is above a range, even if its first part is inside" {
   square = Range<(F64, F64)>.closed((0.0, 0.0), (2.0, 2.0))
   expect not square.contains((1.0, 0.0 / 0.0))
@@ -81,6 +90,11 @@ test "an order that goes part by part keeps a key that holds a NaN in its place"
   expect from < reading < until
   expect not Range<Reading>.closed_open(from, until).contains(reading)
   expect RangeBy<Reading, SensorFirst>.closed_open(from, until).contains(reading)
+}
+
+test "texts print with no quotes, even if they're empty or hold a comma" {
+  expect "{Range<Text>.closed("", "a, b")}" == "[, a, b]"
+  expect "{RangeSet<Text>.of([Range<Text>.point("")])}" == `{[, ]}`
 }
 
 test "a range can borrow its ends" {
