@@ -2,6 +2,8 @@
 
 import cutrange { Natural, Range }
 import time { Date }
+import ./support/conversion_comparisons { compare_converting_ranges }
+import ./support/range_comparisons { compare_ranges }
 import ./support/scale { Scale }
 
 type Dates = Range<Date>
@@ -10,10 +12,12 @@ fn date(text: Str) -> Date {
   Date.parse(text) else panic("the tests name only real dates")
 }
 
-fn nine_days_from(day_number: Int) -> Scale<Date, Natural> {
-  Scale<Date, Natural>.without_ties(
-    List.filled_by(9, day => Date.from_day_number(day_number + day))
-  )
+// Sets are too many to compare at each of these scales.
+fn compare_nine_days_from(day_number: Int) {
+  days = List.filled_by(9, day => Date.from_day_number(day_number + day))
+  scale = Scale<Date, Natural>.without_ties(days)
+  compare_ranges(scale)
+  compare_converting_ranges(scale)
 }
 
 test "the days around the turn of a month or a year agree with the model" {
@@ -29,11 +33,11 @@ test "the days around the turn of a month or a year agree with the model" {
   )
 
   // The model's ends are at every other day, so the day on each side of the turn gets to be one.
-  nine_days_from(date(first_of_month).day_number() - each(4, 5)).compare_everything()
+  compare_nine_days_from(date(first_of_month).day_number() - each(4, 5))
 }
 
 test "so do the first and last days of the calendar" {
-  nine_days_from(date(each("0000-01-01", "9999-12-23")).day_number()).compare_everything()
+  compare_nine_days_from(date(each("0000-01-01", "9999-12-23")).day_number())
 }
 
 test "months that leave out the next one's first day meet, even across a year" {

@@ -1,19 +1,24 @@
 // Ranges of small integers: each call is compared with the model, and then shown by examples.
 
 import cutrange { ClampError, Natural, Range }
+import ./support/conversion_comparisons { compare_converting_ranges }
 import ./support/model { probes }
+import ./support/range_comparisons {
+  compare_clamping, compare_ends, compare_equality, compare_intersections, compare_members,
+  compare_relations, compare_spans, compare_subtractions,
+}
 import ./support/scale { Scale }
 
 type Ints = Range<Int>
 
 fn integers() -> Scale<Int, Natural> { Scale<Int, Natural>.without_ties(probes) }
 
-test "a range holds just the values between its ends" { integers().compare_members() }
+test "a range holds just the values between its ends" { compare_members(integers()) }
 
-test "a range gives back its ends, unless it's empty" { integers().compare_ends() }
+test "a range gives back its ends, unless it's empty" { compare_ends(integers()) }
 
 test "ranges are equal just when the model gives them the same members" {
-  integers().compare_equality()
+  compare_equality(integers())
 }
 
 test "the open range between neighbouring integers isn't empty" {
@@ -41,11 +46,11 @@ expect Ints.closed(5, 1) == Ints.empty()
 expect Ints.closed_open(3, 3) == Ints.empty()
 
 test "an intersection holds just the values that are in both ranges" {
-  integers().compare_intersections()
+  compare_intersections(integers())
 }
 
 test "a span holds just the values from the least member of either range to the greatest" {
-  integers().compare_spans()
+  compare_spans(integers())
 }
 
 expect Ints.closed(1, 3).intersection(Ints.closed(3, 5)) == Ints.point(3)
@@ -55,7 +60,7 @@ expect Ints.point(1).span(Ints.open(4, 5)) == Ints.closed_open(1, 5)
 expect Ints.closed(90, 80).span(Ints.closed(1, 2)) == Ints.closed(1, 2)
 
 test "subtraction leaves a piece for each run of values that are only in the first range" {
-  integers().compare_subtractions()
+  compare_subtractions(integers())
 }
 
 expect Ints.closed(1, 5).subtract(Ints.point(3))
@@ -66,7 +71,7 @@ expect Ints.closed(1, 5).subtract(Ints.empty()) == :one(Ints.closed(1, 5))
 expect Ints.closed(1, 5).subtract(Ints.all()) == :nothing
 
 test "clamping gives the nearest member, unless that's the gap beside an open end" {
-  integers().compare_clamping()
+  compare_clamping(integers())
 }
 
 expect Ints.closed_open(1, 5).clamp(Int.min_value()) == 1
@@ -78,7 +83,7 @@ expect "{ClampError.open_lower_end}" == "clamping would land on the range's open
 expect "{ClampError.open_upper_end}" == "clamping would land on the range's open upper end"
 
 test "exactly one relation holds between non-empty ranges, and swapping gives its converse" {
-  integers().compare_relations()
+  compare_relations(integers())
 }
 
 expect Ints.closed_open(1, 2).relation_to(Ints.closed(2, 3)) == :meets
@@ -91,5 +96,5 @@ expect Ints.point(2).relation_to(Ints.point(2)) == :equals
 expect Ints.empty().relation_to(Ints.empty()) is none
 
 test "converting keeps each end's kind, and only asks about the bounded ones" {
-  integers().compare_converting()
+  compare_converting_ranges(integers())
 }
