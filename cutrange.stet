@@ -7,7 +7,7 @@ pub module
 
 must not panic
 
-part sets, sweeps
+part sets, searches, sweeps, terms, lemmas
 
 import ./chunked { ChunkedList }
 import ./cut { Cut }

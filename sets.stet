@@ -1,4 +1,5 @@
-// Sets of ranges. They're a part of cutrange, since they work on a range's cuts.
+// The public calls on sets of ranges. They're a part of cutrange, since they work on a range's
+// cuts.
 
 part of cutrange
 
@@ -536,181 +537,4 @@ internal fn RangeSetBy.converted_pieces<T, O, U: Copy, P: Order<U>, E>(
 
   // Going through `pieces()` would make a copy, which a new end such as a Str couldn't borrow from.
   @stored.map(piece => between(piece.lower.convert(f), piece.upper.convert(f)))
-}
-
-fn RangeSetBy.pieces_intersecting(self, window: RangeBy<T, O>) -> List<Stretch<T, O>> {
-  claim if @is_valid() { are_pieces(result) and all_intersect(result, window) }
-  claim if @is_valid() {
-    every cut: Cut<T, O> {
-      if window.covers(cut) { cover(result, cut) == @covers(cut) }
-    }
-  }
-
-  claim every piece in result {
-    any own in @stored.items() { identical(piece, own) }
-  }
-
-  var pieces = List<Stretch<T, O>>()
-  (from, to) = @intersecting(window)
-  for at in from..to {
-    invariant identical(pieces, @stored.items()[from..at])
-
-    pieces.push(@stored.item(at))
-  }
-
-  pieces
-}
-
-// The pieces that intersect the range are from the first index up to but not including the second.
-fn RangeSetBy.intersecting(self, range: RangeBy<T, O>) -> (Int, Int) {
-  claim 0 <= result.0 <= result.1 <= @piece_count()
-  claim if @is_valid() {
-    every at, piece in @stored.items() {
-      (result.0 <= at < result.1)
-        == (range.lower.is_below(piece.upper) and piece.lower.is_below(range.upper))
-    }
-  }
-
-  from = @count_below(range.lower)
-  to = @stored.partition_point(piece => piece.lower.is_below(range.upper))
-
-  // The searches cross if the range is empty, or if the order isn't total.
-  (from, max(from, to))
-}
-
-// How many pieces are wholly below the cut. That includes one that ends at it.
-fn RangeSetBy.count_below(self, cut: Cut<T, O>) -> Int {
-  claim 0 <= result <= @piece_count()
-
-  @stored.partition_point(piece => not cut.is_below(piece.upper))
-}
-
-fn RangeSetBy.count_below_value(self, value: T) -> Int {
-  claim 0 <= result <= @piece_count()
-
-  @stored.partition_point(piece => not piece.upper.is_above_value(value))
-}
-
-proof fn replacing_keeps_the_rules<T: Copy, O: Order<T>>(
-  pieces: [Stretch<T, O>],
-  from: Int,
-  to: Int,
-  new: [Stretch<T, O>],
-  after: [Stretch<T, O>],
-) {
-  require 0 <= from <= to <= pieces.size, identical(after, pieces[..from] + new + pieces[to..])
-  claim if is_total<T, O>() and are_pieces(pieces) and fit_between(pieces, from, to, new) {
-    are_pieces(after)
-  }
-
-  claim if is_total<T, O>() and are_pieces(pieces) and keeps_ends_of(new, pieces) {
-    keeps_ends_of(after, pieces)
-  }
-}
-
-// Ranges that already ascend with gaps become a set's pieces, one for one.
-internal proof fn apart_ranges_are_the_pieces<T: Copy, O: Order<T>>(ranges: List<RangeBy<T, O>>) {
-  claim if is_total<T, O>() and are_apart(ranges) {
-    if RangeSetBy<T, O>.of(ranges) returns set { are_ranges(set.stored.items(), ranges) }
-  }
-
-  if is_total<T, O>() and are_apart(ranges) {
-    if RangeSetBy<T, O>.of(ranges) returns set {
-      apart_ranges_stay(ranges, set.stored.items(), ranges.size + 1)
-    }
-  }
-}
-
-// There's only one way to cover some cuts with pieces, so the first `count` are the ranges' own.
-proof fn apart_ranges_stay<T: Copy, O: Order<T>>(
-  ranges: [RangeBy<T, O>],
-  pieces: [Stretch<T, O>],
-  count: Int,
-) {
-  require is_total<T, O>(), are_apart(ranges), are_pieces(pieces), count >= 0
-  require every cut: Cut<T, O> {
-    cover(pieces, cut) == any range in ranges { range.covers(cut) }
-  }
-
-  require every piece in pieces {
-    is_earliest_lower(ranges, piece.lower) and is_earliest_upper(ranges, piece.upper)
-  }
-
-  decreases count
-  claim min(count, pieces.size) == min(count, ranges.size)
-  claim every at in 0..min(count, pieces.size) { pieces[at].is_range(ranges[at]) }
-
-  if count > 0 {
-    at = count - 1
-    apart_ranges_stay(ranges, pieces, at)
-    prove if at < ranges.size {
-      ranges[at].covers(ranges[at].lower)
-        and cover(pieces, ranges[at].lower)
-        and not cover(pieces, ranges[at].upper)
-    }
-
-    prove if at < pieces.size {
-      cover(pieces, pieces[at].lower) and not cover(pieces, pieces[at].upper)
-    }
-
-    prove (at < ranges.size) == (at < pieces.size)
-    prove if at < pieces.size { coincide(pieces[at].lower, ranges[at].lower) }
-    prove if at < pieces.size { coincide(pieces[at].upper, ranges[at].upper) }
-  }
-}
-
-// The claims above are written in these terms, and in those of sweeps.stet.
-
-spec fn RangeSetBy.covers(self, cut: Cut<T, O>) -> Bool { cover(@stored.items(), cut) }
-
-spec fn Stretch.is_range(self, range: RangeBy<T, O>) -> Bool {
-  identical(@lower, range.lower) and identical(@upper, range.upper)
-}
-
-spec fn Stretch.is_inside(self, range: RangeBy<T, O>) -> Bool {
-  not @lower.is_below(range.lower) and not range.upper.is_below(@upper)
-}
-
-// What `are_pieces` says, of ranges.
-spec fn are_apart<T: Copy, O: Order<T>>(ranges: [RangeBy<T, O>]) -> Bool {
-  (every range in ranges { range.lower.is_below(range.upper) }) and every later in 0..ranges.size {
-    every earlier in 0..later { ranges[earlier].upper.is_below(ranges[later].lower) }
-  }
-}
-
-spec fn are_ranges<T: Copy, O: Order<T>>(pieces: [Stretch<T, O>], ranges: [RangeBy<T, O>]) -> Bool {
-  pieces.size == ranges.size and every at, piece in pieces { piece.is_range(ranges[at]) }
-}
-
-// If any ranges start at the same place as the cut, it's the earliest one's own.
-spec fn is_earliest_lower<T: Copy, O: Order<T>>(ranges: [RangeBy<T, O>], cut: Cut<T, O>) -> Bool {
-  every at, range in ranges {
-    if coincide(range.lower, cut) {
-      identical(range.lower, cut) or any earlier in 0..at { coincide(ranges[earlier].lower, cut) }
-    }
-  }
-}
-
-// The same, for upper ends.
-spec fn is_earliest_upper<T: Copy, O: Order<T>>(ranges: [RangeBy<T, O>], cut: Cut<T, O>) -> Bool {
-  every at, range in ranges {
-    if coincide(range.upper, cut) {
-      identical(range.upper, cut) or any earlier in 0..at { coincide(ranges[earlier].upper, cut) }
-    }
-  }
-}
-
-// Whether new pieces could replace those from `from` up to `to`, with a gap on each side.
-spec fn fit_between<T: Copy, O: Order<T>>(
-  pieces: [Stretch<T, O>],
-  from: Int,
-  to: Int,
-  new: [Stretch<T, O>],
-) -> Bool {
-  are_pieces(new) and every piece in new {
-    every at, other in pieces {
-      (at >= from or other.upper.is_below(piece.lower))
-        and (at < to or piece.upper.is_below(other.lower))
-    }
-  }
 }
