@@ -208,8 +208,8 @@ pub fn RangeBy.encloses(self, other: RangeBy<T, O>) -> Bool {
 pub fn RangeBy.span(self, other: RangeBy<T, O>) -> RangeBy<T, O> {
   claim if is_total<T, O>() { result.encloses(self) and result.encloses(other) }
   claim if is_total<T, O>() {
-    every cover: RangeBy<T, O> {
-      if cover.encloses(self) and cover.encloses(other) { cover.encloses(result) }
+    every outer: RangeBy<T, O> {
+      if outer.encloses(self) and outer.encloses(other) { outer.encloses(result) }
     }
   }
 

@@ -14,8 +14,8 @@ proof fn replacing_keeps_the_rules<T: Copy, O: Order<T>>(
     are_pieces(after)
   }
 
-  claim if is_total<T, O>() and are_pieces(pieces) and keeps_ends_of(new, pieces) {
-    keeps_ends_of(after, pieces)
+  claim if is_total<T, O>() and are_pieces(pieces) and ties_go_to_ends_of(new, pieces) {
+    ties_go_to_ends_of(after, pieces)
   }
 }
 
@@ -40,7 +40,7 @@ proof fn apart_ranges_stay<T: Copy, O: Order<T>>(
 ) {
   require is_total<T, O>(), are_apart(ranges), are_pieces(pieces), count >= 0
   require every cut: Cut<T, O> {
-    cover(pieces, cut) == any range in ranges { range.covers(cut) }
+    any_covers(pieces, cut) == any range in ranges { range.covers(cut) }
   }
 
   require every piece in pieces {
@@ -56,12 +56,12 @@ proof fn apart_ranges_stay<T: Copy, O: Order<T>>(
     apart_ranges_stay(ranges, pieces, at)
     prove if at < ranges.size {
       ranges[at].covers(ranges[at].lower)
-        and cover(pieces, ranges[at].lower)
-        and not cover(pieces, ranges[at].upper)
+        and any_covers(pieces, ranges[at].lower)
+        and not any_covers(pieces, ranges[at].upper)
     }
 
     prove if at < pieces.size {
-      cover(pieces, pieces[at].lower) and not cover(pieces, pieces[at].upper)
+      any_covers(pieces, pieces[at].lower) and not any_covers(pieces, pieces[at].upper)
     }
 
     prove (at < ranges.size) == (at < pieces.size)

@@ -6,7 +6,7 @@ fn RangeSetBy.pieces_intersecting(self, window: RangeBy<T, O>) -> List<Stretch<T
   claim if @is_valid() { are_pieces(result) and all_intersect(result, window) }
   claim if @is_valid() {
     every cut: Cut<T, O> {
-      if window.covers(cut) { cover(result, cut) == @covers(cut) }
+      if window.covers(cut) { any_covers(result, cut) == @covers(cut) }
     }
   }
 

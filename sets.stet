@@ -92,7 +92,7 @@ pub fn RangeSetBy.of(take ranges: List<RangeBy<T, O>>) -> RangeSetBy<T, O> {
 
     // Leaving out the empty ranges loses nothing.
     invariant every cut: Cut<T, O> {
-      cover(given, cut) == any done in 0..at { (old ranges)[done].covers(cut) }
+      any_covers(given, cut) == any done in 0..at { (old ranges)[done].covers(cut) }
     }
 
     invariant sources.size == given.size
@@ -302,10 +302,10 @@ pub fn RangeSetBy.covered_part(self, window: RangeBy<T, O>) -> RangeSetBy<T, O> 
     }
   }
 
-  claim if @is_valid() { keeps_ends_of(result.stored.items(), @stored.items()) }
+  claim if @is_valid() { ties_go_to_ends_of(result.stored.items(), @stored.items()) }
 
   var pieces = @pieces_intersecting(window)
-  prove if @is_valid() { keeps_ends_of(pieces, @stored.items()) }
+  prove if @is_valid() { ties_go_to_ends_of(pieces, @stored.items()) }
   prove if @is_valid() and pieces.size > 0 and pieces[0].lower.is_below(window.lower) {
     every own in @stored.items() {
       not coincide(own.lower, window.lower) and not coincide(own.upper, window.lower)
@@ -347,8 +347,8 @@ pub fn RangeSetBy.free_part(self, window: RangeBy<T, O>) -> RangeSetBy<T, O> {
   }
 
   claim if @is_valid() {
-    keeps_end(result.stored.items(), window.lower)
-      and keeps_end(result.stored.items(), window.upper)
+    ties_go_to(result.stored.items(), window.lower)
+      and ties_go_to(result.stored.items(), window.upper)
   }
 
   RangeSetBy { stored: ChunkedList.of(gaps(@pieces_intersecting(window), window)) }
@@ -368,7 +368,7 @@ pub fn RangeSetBy.add(edit self, take range: RangeBy<T, O>) {
     }
   }
 
-  claim if (old self).is_valid() { keeps_ends_of(@stored.items(), old @stored.items()) }
+  claim if (old self).is_valid() { ties_go_to_ends_of(@stored.items(), old @stored.items()) }
 
   if range.is_empty() { return }
 
@@ -388,7 +388,7 @@ pub fn RangeSetBy.add(edit self, take range: RangeBy<T, O>) {
   spec pieces = @stored.items()
   spec joined = [Stretch { lower, upper }]
   prove if @is_valid() {
-    fit_between(pieces, from, to, joined) and keeps_ends_of(joined, pieces)
+    fit_between(pieces, from, to, joined) and ties_go_to_ends_of(joined, pieces)
   }
 
   @stored.replace(from, to, [Stretch { lower, upper }])
@@ -408,7 +408,7 @@ pub fn RangeSetBy.remove(edit self, take range: RangeBy<T, O>) {
     }
   }
 
-  claim if (old self).is_valid() { keeps_ends_of(@stored.items(), old @stored.items()) }
+  claim if (old self).is_valid() { ties_go_to_ends_of(@stored.items(), old @stored.items()) }
 
   (from, to) = @intersecting(range)
   if from == to { return }
@@ -420,7 +420,7 @@ pub fn RangeSetBy.remove(edit self, take range: RangeBy<T, O>) {
   spec pieces = @stored.items()
   spec parts = left
   prove if @is_valid() {
-    fit_between(pieces, from, to, parts) and keeps_ends_of(parts, pieces)
+    fit_between(pieces, from, to, parts) and ties_go_to_ends_of(parts, pieces)
   }
 
   @stored.replace(from, to, left)
@@ -458,7 +458,7 @@ pub fn RangeSetBy.union(self, other: RangeSetBy<T, O>) -> RangeSetBy<T, O> {
     }
   }
 
-  claim if are_valid { keeps_ends_of(result.stored.items(), @stored.items()) }
+  claim if are_valid { ties_go_to_ends_of(result.stored.items(), @stored.items()) }
 
   RangeSetBy { stored: ChunkedList.of(unite(@stored.list(), other.stored.list())) }
 }
@@ -478,7 +478,7 @@ pub fn RangeSetBy.intersection(self, other: RangeSetBy<T, O>) -> RangeSetBy<T, O
     }
   }
 
-  claim if are_valid { keeps_ends_of(result.stored.items(), @stored.items()) }
+  claim if are_valid { ties_go_to_ends_of(result.stored.items(), @stored.items()) }
 
   RangeSetBy { stored: ChunkedList.of(without(@stored.list(), invert(other.stored.list()))) }
 }
@@ -500,7 +500,7 @@ pub fn RangeSetBy.difference(self, other: RangeSetBy<T, O>) -> RangeSetBy<T, O> 
     }
   }
 
-  claim if are_valid { keeps_ends_of(result.stored.items(), @stored.items()) }
+  claim if are_valid { ties_go_to_ends_of(result.stored.items(), @stored.items()) }
 
   RangeSetBy { stored: ChunkedList.of(without(@stored.list(), other.stored.list())) }
 }

@@ -8,7 +8,8 @@ part of cutrange
 // The pieces that any ranges make, if none is empty. Of tied ends, the earliest range's is kept.
 fn merge<T: Copy, O: Order<T>>(take ranges: List<Stretch<T, O>>) -> List<Stretch<T, O>> {
   claim if is_total<T, O>() and none_is_empty(old ranges) {
-    are_pieces(result) and every cut: Cut<T, O> { cover(result, cut) == cover(old ranges, cut) }
+    are_pieces(result)
+      and every cut: Cut<T, O> { any_covers(result, cut) == any_covers(old ranges, cut) }
   }
 
   claim if is_total<T, O>() and none_is_empty(old ranges) {
@@ -42,15 +43,15 @@ type Given<T: Copy, O: Order<T>> { range: Stretch<T, O>, position: Int }
 
 // Joins the ranges that overlap or meet. They have to be sorted by their lower cuts.
 fn merge_sorted<T: Copy, O: Order<T>>(take given: List<Given<T, O>>) -> List<Stretch<T, O>> {
-  spec is_valid = is_total<T, O>() and are_sorted(old given)
+  spec is_input_sound = is_total<T, O>() and are_sorted(old given)
 
-  claim if is_valid {
+  claim if is_input_sound {
     are_pieces(result) and every cut: Cut<T, O> {
-      cover(result, cut) == any each in old given { each.range.covers(cut) }
+      any_covers(result, cut) == any each in old given { each.range.covers(cut) }
     }
   }
 
-  claim if is_valid and are_stable(old given) {
+  claim if is_input_sound and are_stable(old given) {
     every piece in result {
       gives_lower(old given, piece.lower) and gives_upper(old given, piece.upper)
     }
@@ -66,29 +67,29 @@ fn merge_sorted<T: Copy, O: Order<T>>(take given: List<Given<T, O>>) -> List<Str
     spec upper = given[highest].range.upper
 
     invariant 0 <= lowest <= highest < at
-    invariant if is_valid { are_pieces(pieces) and lower.is_below(upper) }
-    invariant if is_valid {
+    invariant if is_input_sound { are_pieces(pieces) and lower.is_below(upper) }
+    invariant if is_input_sound {
       every piece in pieces { piece.upper.is_below(lower) }
     }
 
-    invariant if is_valid {
+    invariant if is_input_sound {
       every cut: Cut<T, O> {
-        (cover(pieces, cut) or Stretch { lower, upper }.covers(cut))
+        (any_covers(pieces, cut) or Stretch { lower, upper }.covers(cut))
           == any done in 0..at { given[done].range.covers(cut) }
       }
     }
 
-    invariant if is_valid and are_stable(given) {
+    invariant if is_input_sound and are_stable(given) {
       every piece in pieces {
         gives_lower(given, piece.lower) and gives_upper(given, piece.upper)
       }
     }
 
-    invariant if is_valid {
+    invariant if is_input_sound {
       every done in 0..lowest { given[done].range.lower.is_below(lower) }
     }
 
-    invariant if is_valid {
+    invariant if is_input_sound {
       every done in 0..at {
         given[done].range.upper.is_below(upper)
           or (coincide(given[done].range.upper, upper)
@@ -123,29 +124,29 @@ fn unite<T: Copy, O: Order<T>>(
   take first: List<Stretch<T, O>>,
   take second: List<Stretch<T, O>>,
 ) -> List<Stretch<T, O>> {
-  claim if is_total<T, O>() and are_pieces(old first) and are_pieces(old second) {
+  spec is_input_sound = is_total<T, O>() and are_pieces(old first) and are_pieces(old second)
+
+  claim if is_input_sound {
     are_pieces(result) and every cut: Cut<T, O> {
-      cover(result, cut) == (cover(old first, cut) or cover(old second, cut))
+      any_covers(result, cut) == (any_covers(old first, cut) or any_covers(old second, cut))
     }
   }
 
-  claim if is_total<T, O>() and are_pieces(old first) and are_pieces(old second) {
-    keeps_ends_of(result, old first)
-  }
+  claim if is_input_sound { ties_go_to_ends_of(result, old first) }
 
   first.append(second)
   spec both = first
   pieces = merge(first)
   prove every at, own in old first { identical(both[at], own) }
-  prove if is_total<T, O>() and are_pieces(old first) and are_pieces(old second) {
+  prove if is_input_sound {
     every own in old first {
       any piece in pieces {
         not own.lower.is_below(piece.lower) and not piece.upper.is_below(own.upper)
       }
     }
   } by {
-    prove every piece in pieces { not cover(pieces, piece.upper) }
-    prove every own in old first { cover(pieces, own.lower) }
+    prove every piece in pieces { not any_covers(pieces, piece.upper) }
+    prove every own in old first { any_covers(pieces, own.lower) }
   }
 
   pieces
@@ -156,23 +157,23 @@ fn gaps<T: Copy, O: Order<T>>(
   take pieces: List<Stretch<T, O>>,
   take window: RangeBy<T, O>,
 ) -> List<Stretch<T, O>> {
-  spec is_valid =
+  spec is_input_sound =
     is_total<T, O>() and are_pieces(old pieces) and all_intersect(old pieces, old window)
 
-  claim if is_valid {
+  claim if is_input_sound {
     are_pieces(result) and every cut: Cut<T, O> {
-      cover(result, cut) == ((old window).covers(cut) and not cover(old pieces, cut))
+      any_covers(result, cut) == ((old window).covers(cut) and not any_covers(old pieces, cut))
     }
   }
 
-  claim if is_valid {
-    keeps_end(result, (old window).lower) and keeps_end(result, (old window).upper)
+  claim if is_input_sound {
+    ties_go_to(result, (old window).lower) and ties_go_to(result, (old window).upper)
   }
 
-  claim if is_valid {
+  claim if is_input_sound {
     every cut: Cut<T, O> {
       if (old window).lower.is_below(cut) and cut.is_below((old window).upper) {
-        has_end(result, cut) == has_end(old pieces, cut)
+        any_has_end(result, cut) == any_has_end(old pieces, cut)
       }
     }
   }
@@ -180,21 +181,21 @@ fn gaps<T: Copy, O: Order<T>>(
   var found = List<Stretch<T, O>>(), lower = window.lower
   for at, piece in pieces {
     invariant identical(lower, if at == 0 { (old window).lower } else { pieces[at - 1].upper })
-    invariant if is_valid {
+    invariant if is_input_sound {
       are_pieces(found) and every gap in found { gap.upper.is_below(lower) }
     }
 
-    invariant if is_valid {
+    invariant if is_input_sound {
       every cut: Cut<T, O> {
-        cover(found, cut)
-          == (cut.is_below(lower) and (old window).covers(cut) and not cover(pieces, cut))
+        any_covers(found, cut)
+          == (cut.is_below(lower) and (old window).covers(cut) and not any_covers(pieces, cut))
       }
     }
 
-    invariant if is_valid {
+    invariant if is_input_sound {
       every cut: Cut<T, O> {
         if (old window).lower.is_below(cut) and cut.is_below((old window).upper) {
-          (has_end(found, cut) or identical(cut, lower))
+          (any_has_end(found, cut) or identical(cut, lower))
             == any done in 0..at { pieces[done].has_end(cut) }
         }
       }
@@ -210,15 +211,17 @@ fn gaps<T: Copy, O: Order<T>>(
 
 // What's outside the pieces. It has the same bounded ends as they do.
 fn invert<T: Copy, O: Order<T>>(take pieces: List<Stretch<T, O>>) -> List<Stretch<T, O>> {
-  claim if is_total<T, O>() and are_pieces(old pieces) {
+  spec is_input_sound = is_total<T, O>() and are_pieces(old pieces)
+
+  claim if is_input_sound {
     are_pieces(result) and every cut: Cut<T, O> {
-      cover(result, cut) == (cut is not :above_all and not cover(old pieces, cut))
+      any_covers(result, cut) == (cut is not :above_all and not any_covers(old pieces, cut))
     }
   }
 
-  claim if is_total<T, O>() and are_pieces(old pieces) {
+  claim if is_input_sound {
     every cut: Cut<T, O> {
-      cut is :below_all | :above_all or has_end(result, cut) == has_end(old pieces, cut)
+      cut is :below_all | :above_all or any_has_end(result, cut) == any_has_end(old pieces, cut)
     }
   }
 
@@ -230,15 +233,15 @@ fn without<T: Copy, O: Order<T>>(
   take first: List<Stretch<T, O>>,
   take second: List<Stretch<T, O>>,
 ) -> List<Stretch<T, O>> {
-  spec is_valid = is_total<T, O>() and are_pieces(old first) and are_pieces(old second)
+  spec is_input_sound = is_total<T, O>() and are_pieces(old first) and are_pieces(old second)
 
-  claim if is_valid {
+  claim if is_input_sound {
     are_pieces(result) and every cut: Cut<T, O> {
-      cover(result, cut) == (cover(old first, cut) and not cover(old second, cut))
+      any_covers(result, cut) == (any_covers(old first, cut) and not any_covers(old second, cut))
     }
   }
 
-  claim if is_valid { keeps_ends_of(result, old first) }
+  claim if is_input_sound { ties_go_to_ends_of(result, old first) }
 
   spec own = first
   outside = invert(first)
@@ -246,25 +249,27 @@ fn without<T: Copy, O: Order<T>>(
   unwanted = unite(outside, second)
   spec unwanted_ends = unwanted
   pieces = invert(unwanted)
-  prove if is_valid {
-    every piece in own { has_end(own, piece.lower) and has_end(own, piece.upper) }
-  }
-
-  prove if is_valid {
-    every cut: Cut<T, O> {
-      if has_end(own, cut) { keeps_end(unwanted_ends, cut) }
+  prove if is_input_sound {
+    every piece in own {
+      any_has_end(own, piece.lower) and any_has_end(own, piece.upper)
     }
   }
 
-  prove if is_valid {
+  prove if is_input_sound {
+    every cut: Cut<T, O> {
+      if any_has_end(own, cut) { ties_go_to(unwanted_ends, cut) }
+    }
+  }
+
+  prove if is_input_sound {
     every piece in pieces {
-      has_end(pieces, piece.lower) and has_end(pieces, piece.upper)
+      any_has_end(pieces, piece.lower) and any_has_end(pieces, piece.upper)
     }
   }
 
-  prove if is_valid {
+  prove if is_input_sound {
     every cut: Cut<T, O> {
-      if keeps_end(unwanted_ends, cut) { keeps_end(pieces, cut) }
+      if ties_go_to(unwanted_ends, cut) { ties_go_to(pieces, cut) }
     }
   }
 

@@ -12,7 +12,7 @@ spec fn RangeBy.covers(self, cut: Cut<T, O>) -> Bool {
   not cut.is_below(@lower) and cut.is_below(@upper)
 }
 
-spec fn cover<T: Copy, O: Order<T>>(stretches: [Stretch<T, O>], cut: Cut<T, O>) -> Bool {
+spec fn any_covers<T: Copy, O: Order<T>>(stretches: [Stretch<T, O>], cut: Cut<T, O>) -> Bool {
   any stretch in stretches { stretch.covers(cut) }
 }
 
@@ -93,19 +93,19 @@ spec fn has_earliest_ends<T: Copy, O: Order<T>>(
 }
 
 // Any end that's at the same place as the cut is that very cut, and not just one like it.
-spec fn keeps_end<T: Copy, O: Order<T>>(pieces: [Stretch<T, O>], cut: Cut<T, O>) -> Bool {
+spec fn ties_go_to<T: Copy, O: Order<T>>(pieces: [Stretch<T, O>], cut: Cut<T, O>) -> Bool {
   every piece in pieces {
     (identical(piece.lower, cut) or not coincide(piece.lower, cut))
       and (identical(piece.upper, cut) or not coincide(piece.upper, cut))
   }
 }
 
-spec fn keeps_ends_of<T: Copy, O: Order<T>>(
+spec fn ties_go_to_ends_of<T: Copy, O: Order<T>>(
   pieces: [Stretch<T, O>],
   first: [Stretch<T, O>],
 ) -> Bool {
   every own in first {
-    keeps_end(pieces, own.lower) and keeps_end(pieces, own.upper)
+    ties_go_to(pieces, own.lower) and ties_go_to(pieces, own.upper)
   }
 }
 
@@ -113,11 +113,11 @@ spec fn Stretch.has_end(self, cut: Cut<T, O>) -> Bool {
   identical(@lower, cut) or identical(@upper, cut)
 }
 
-spec fn has_end<T: Copy, O: Order<T>>(pieces: [Stretch<T, O>], cut: Cut<T, O>) -> Bool {
+spec fn any_has_end<T: Copy, O: Order<T>>(pieces: [Stretch<T, O>], cut: Cut<T, O>) -> Bool {
   any piece in pieces { piece.has_end(cut) }
 }
 
-spec fn RangeSetBy.covers(self, cut: Cut<T, O>) -> Bool { cover(@stored.items(), cut) }
+spec fn RangeSetBy.covers(self, cut: Cut<T, O>) -> Bool { any_covers(@stored.items(), cut) }
 
 spec fn Stretch.is_range(self, range: RangeBy<T, O>) -> Bool {
   identical(@lower, range.lower) and identical(@upper, range.upper)
