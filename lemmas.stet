@@ -21,11 +21,13 @@ proof fn replacing_keeps_the_rules<T: Copy, O: Order<T>>(
 
 // Ranges that already ascend with gaps become a set's pieces, one for one.
 internal proof fn apart_ranges_are_the_pieces<T: Copy, O: Order<T>>(ranges: List<RangeBy<T, O>>) {
-  claim if is_total<T, O>() and are_apart(ranges) {
-    if RangeSetBy<T, O>.of(ranges) returns set { are_ranges(set.stored.items(), ranges) }
+  claim if is_total<T, O>() and are_pieces(stretches_of(ranges)) {
+    if RangeSetBy<T, O>.of(ranges) returns set {
+      identical(set.stored.items(), stretches_of(ranges))
+    }
   }
 
-  if is_total<T, O>() and are_apart(ranges) {
+  if is_total<T, O>() and are_pieces(stretches_of(ranges)) {
     if RangeSetBy<T, O>.of(ranges) returns set {
       apart_ranges_stay(ranges, set.stored.items(), ranges.size + 1)
     }
@@ -38,7 +40,7 @@ proof fn apart_ranges_stay<T: Copy, O: Order<T>>(
   pieces: [Stretch<T, O>],
   count: Int,
 ) {
-  require is_total<T, O>(), are_apart(ranges), are_pieces(pieces), count >= 0
+  require is_total<T, O>(), are_pieces(stretches_of(ranges)), are_pieces(pieces), count >= 0
   require every cut: Cut<T, O> {
     any_covers(pieces, cut) == any range in ranges { range.covers(cut) }
   }
@@ -49,7 +51,7 @@ proof fn apart_ranges_stay<T: Copy, O: Order<T>>(
 
   decreases count
   claim min(count, pieces.size) == min(count, ranges.size)
-  claim every at in 0..min(count, pieces.size) { pieces[at].is_range(ranges[at]) }
+  claim every at in 0..min(count, pieces.size) { identical(pieces[at], ranges[at].stretch()) }
 
   if count > 0 {
     at = count - 1

@@ -97,7 +97,7 @@ pub fn RangeSetBy.of(take ranges: List<RangeBy<T, O>>) -> RangeSetBy<T, O> {
 
     invariant sources.size == given.size
     invariant every index, source in sources {
-      0 <= source < at and given[index].is_range((old ranges)[source])
+      0 <= source < at and identical(given[index], (old ranges)[source].stretch())
     }
 
     invariant every later in 0..sources.size {
@@ -106,7 +106,7 @@ pub fn RangeSetBy.of(take ranges: List<RangeBy<T, O>>) -> RangeSetBy<T, O> {
 
     invariant every done in 0..at {
       (old ranges)[done].is_empty() or any index in 0..sources.size {
-        sources[index] == done and given[index].is_range((old ranges)[done])
+        sources[index] == done and identical(given[index], (old ranges)[done].stretch())
       }
     }
 
@@ -123,7 +123,7 @@ pub fn RangeSetBy.of(take ranges: List<RangeBy<T, O>>) -> RangeSetBy<T, O> {
 pub fn RangeSetBy.pieces(self) -> List<RangeBy<T, O>> {
   claim result.size == @piece_count()
   claim if @is_valid() {
-    every at, piece in result { @stored.items()[at].is_range(piece) }
+    every at, piece in result { identical(@stored.items()[at], piece.stretch()) }
   }
 
   claim if @is_valid() { result.all(piece => not piece.is_empty()) }
@@ -176,7 +176,7 @@ pub fn RangeSetBy.contains(self, value: T) -> Bool {
 pub fn RangeSetBy.piece_containing(self, value: T) -> RangeBy<T, O>? {
   claim if @is_valid() { (result is none) == not @contains(value) }
   claim if @is_valid() and result is some(found) {
-    found.contains(value) and @stored.items().any(piece => piece.is_range(found))
+    found.contains(value) and @stored.items().any(piece => identical(piece, found.stretch()))
   }
 
   at = @count_below_value(value)

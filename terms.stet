@@ -2,15 +2,20 @@
 
 part of cutrange
 
+// The other terms are about stretches, so claims about ranges go through these two.
+spec fn RangeBy.stretch(self) -> Stretch<T, O> { Stretch { lower: @lower, upper: @upper } }
+
+spec fn stretches_of<T: Copy, O: Order<T>>(ranges: [RangeBy<T, O>]) -> [Stretch<T, O>] {
+  ranges.map(range => range.stretch())
+}
+
 // Whether the place just above a cut is inside. Claims go by cuts and not by values, since a piece
 // such as (1, 2) may hold no value. A value's place is the one just above the cut before it.
 spec fn Stretch.covers(self, cut: Cut<T, O>) -> Bool {
   not cut.is_below(@lower) and cut.is_below(@upper)
 }
 
-spec fn RangeBy.covers(self, cut: Cut<T, O>) -> Bool {
-  not cut.is_below(@lower) and cut.is_below(@upper)
-}
+spec fn RangeBy.covers(self, cut: Cut<T, O>) -> Bool { @stretch().covers(cut) }
 
 spec fn any_covers<T: Copy, O: Order<T>>(stretches: [Stretch<T, O>], cut: Cut<T, O>) -> Bool {
   any stretch in stretches { stretch.covers(cut) }
@@ -119,23 +124,8 @@ spec fn any_has_end<T: Copy, O: Order<T>>(pieces: [Stretch<T, O>], cut: Cut<T, O
 
 spec fn RangeSetBy.covers(self, cut: Cut<T, O>) -> Bool { any_covers(@stored.items(), cut) }
 
-spec fn Stretch.is_range(self, range: RangeBy<T, O>) -> Bool {
-  identical(@lower, range.lower) and identical(@upper, range.upper)
-}
-
 spec fn Stretch.is_inside(self, range: RangeBy<T, O>) -> Bool {
   not @lower.is_below(range.lower) and not range.upper.is_below(@upper)
-}
-
-// What `are_pieces` says, of ranges.
-spec fn are_apart<T: Copy, O: Order<T>>(ranges: [RangeBy<T, O>]) -> Bool {
-  (every range in ranges { range.lower.is_below(range.upper) }) and every later in 0..ranges.size {
-    every earlier in 0..later { ranges[earlier].upper.is_below(ranges[later].lower) }
-  }
-}
-
-spec fn are_ranges<T: Copy, O: Order<T>>(pieces: [Stretch<T, O>], ranges: [RangeBy<T, O>]) -> Bool {
-  pieces.size == ranges.size and every at, piece in pieces { piece.is_range(ranges[at]) }
 }
 
 // If any ranges start at the same place as the cut, it's the earliest one's own.
