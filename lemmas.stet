@@ -45,9 +45,7 @@ proof fn apart_ranges_stay<T: Copy, O: Order<T>>(
     any_covers(pieces, cut) == any range in ranges { range.covers(cut) }
   }
 
-  require every piece in pieces {
-    is_earliest_lower(ranges, piece.lower) and is_earliest_upper(ranges, piece.upper)
-  }
+  require every piece in pieces { has_earliest_ends(piece, stretches_of(ranges)) }
 
   decreases count
   claim min(count, pieces.size) == min(count, ranges.size)

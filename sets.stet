@@ -80,40 +80,16 @@ pub fn RangeSetBy.of(take ranges: List<RangeBy<T, O>>) -> RangeSetBy<T, O> {
   }
 
   claim if is_total<T, O>() {
-    every piece in result.stored.items() {
-      is_earliest_lower(old ranges, piece.lower) and is_earliest_upper(old ranges, piece.upper)
-    }
+    every piece in result.stored.items() { has_earliest_ends(piece, stretches_of(old ranges)) }
   }
 
-  var given = List<Stretch<T, O>>()
-  spec var sources: List<Int> = []
-  for at, range in take ranges {
-    invariant none_is_empty(given)
-
-    // Leaving out the empty ranges loses nothing.
-    invariant every cut: Cut<T, O> {
-      any_covers(given, cut) == any done in 0..at { (old ranges)[done].covers(cut) }
-    }
-
-    invariant sources.size == given.size
-    invariant every index, source in sources {
-      0 <= source < at and identical(given[index], (old ranges)[source].stretch())
-    }
-
-    invariant every later in 0..sources.size {
-      every earlier in 0..later { sources[earlier] < sources[later] }
-    }
-
-    invariant every done in 0..at {
-      (old ranges)[done].is_empty() or any index in 0..sources.size {
-        sources[index] == done and identical(given[index], (old ranges)[done].stretch())
-      }
-    }
+  var given = List<Numbered<T, O>>()
+  for position, range in take ranges {
+    invariant are_ready_to_merge(given) and are_numbered(given, stretches_of(old ranges), position)
 
     if range.is_empty() { continue }
-    spec sources = sources + [at]
     RangeBy { lower, upper } = take range
-    given.push(Stretch { lower, upper })
+    given.push(Numbered { stretch: Stretch { lower, upper }, position })
   }
 
   RangeSetBy { stored: ChunkedList.of(merge(given)) }

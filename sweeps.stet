@@ -5,66 +5,46 @@
 
 part of cutrange
 
-// The pieces that any ranges make, if none is empty. Of tied ends, the earliest range's is kept.
-fn merge<T: Copy, O: Order<T>>(take ranges: List<Stretch<T, O>>) -> List<Stretch<T, O>> {
-  claim if is_total<T, O>() and none_is_empty(old ranges) {
-    are_pieces(result)
-      and every cut: Cut<T, O> { any_covers(result, cut) == any_covers(old ranges, cut) }
-  }
+// A stretch, and where it came among those that are merged. Of tied ends, the earliest is kept.
+type Numbered<T: Copy, O: Order<T>> { stretch: Stretch<T, O>, position: Int }
 
-  claim if is_total<T, O>() and none_is_empty(old ranges) {
-    every piece in result { has_earliest_ends(piece, old ranges) }
-  }
+// The pieces that any stretches make, if none is empty and their positions ascend.
+fn merge<T: Copy, O: Order<T>>(take given: List<Numbered<T, O>>) -> List<Stretch<T, O>> {
+  spec is_input_sound = is_total<T, O>() and are_ready_to_merge(old given)
 
-  var given = List<Given<T, O>>()
-  for position, range in take ranges {
-    invariant given.size == position
-    invariant every at in 0..position {
-      identical(given[at].range, (old ranges)[at]) and given[at].position == at
+  claim if is_input_sound {
+    are_pieces(result) and every cut: Cut<T, O> {
+      any_covers(result, cut) == any each in old given { each.stretch.covers(cut) }
     }
-
-    given.push(Given { range, position })
   }
+
+  claim if is_input_sound { all_have_earliest_ends(result, old given) }
 
   // The sort is stable, so the earliest of tied lower ends comes first.
-  given.sort_with((a, b) => a.range.lower.is_below(b.range.lower))
-
-  prove every at in 0..(old ranges).size {
-    any each in given {
-      each.position == at and identical(each.range, (old ranges)[at])
-    }
-  }
-
+  given.sort_with((a, b) => a.stretch.lower.is_below(b.stretch.lower))
   merge_sorted(given)
 }
 
-// A range, and where it came among those that are merged.
-type Given<T: Copy, O: Order<T>> { range: Stretch<T, O>, position: Int }
-
-// Joins the ranges that overlap or meet. They have to be sorted by their lower cuts.
-fn merge_sorted<T: Copy, O: Order<T>>(take given: List<Given<T, O>>) -> List<Stretch<T, O>> {
+// Joins the stretches that overlap or meet. They have to be sorted by their lower cuts.
+fn merge_sorted<T: Copy, O: Order<T>>(take given: List<Numbered<T, O>>) -> List<Stretch<T, O>> {
   spec is_input_sound = is_total<T, O>() and are_sorted(old given)
 
   claim if is_input_sound {
     are_pieces(result) and every cut: Cut<T, O> {
-      any_covers(result, cut) == any each in old given { each.range.covers(cut) }
+      any_covers(result, cut) == any each in old given { each.stretch.covers(cut) }
     }
   }
 
-  claim if is_input_sound and are_stable(old given) {
-    every piece in result {
-      gives_lower(old given, piece.lower) and gives_upper(old given, piece.upper)
-    }
-  }
+  claim if is_input_sound and are_stable(old given) { all_have_earliest_ends(result, old given) }
 
   var pieces = List<Stretch<T, O>>()
   if given.is_empty() { return pieces }
 
-  // These are the ranges that supply the ends of the piece that's being built.
+  // These are the stretches that supply the ends of the piece that's being built.
   var lowest = 0, highest = 0
   for at in 1..given.size {
-    spec lower = given[lowest].range.lower
-    spec upper = given[highest].range.upper
+    spec lower = given[lowest].stretch.lower
+    spec upper = given[highest].stretch.upper
 
     invariant 0 <= lowest <= highest < at
     invariant if is_input_sound { are_pieces(pieces) and lower.is_below(upper) }
@@ -75,30 +55,29 @@ fn merge_sorted<T: Copy, O: Order<T>>(take given: List<Given<T, O>>) -> List<Str
     invariant if is_input_sound {
       every cut: Cut<T, O> {
         (any_covers(pieces, cut) or Stretch { lower, upper }.covers(cut))
-          == any done in 0..at { given[done].range.covers(cut) }
+          == any done in 0..at { given[done].stretch.covers(cut) }
       }
     }
 
-    invariant if is_input_sound and are_stable(given) {
-      every piece in pieces {
-        gives_lower(given, piece.lower) and gives_upper(given, piece.upper)
-      }
-    }
-
+    invariant if is_input_sound and are_stable(given) { all_have_earliest_ends(pieces, given) }
     invariant if is_input_sound {
-      every done in 0..lowest { given[done].range.lower.is_below(lower) }
+      every done in 0..lowest { given[done].stretch.lower.is_below(lower) }
     }
 
     invariant if is_input_sound {
       every done in 0..at {
-        given[done].range.upper.is_below(upper)
-          or (coincide(given[done].range.upper, upper)
+        given[done].stretch.upper.is_below(upper)
+          or (coincide(given[done].stretch.upper, upper)
             and given[highest].position <= given[done].position)
       }
     }
 
-    if given[highest].range.upper.is_below(given[at].range.lower) {
-      pieces.push(Stretch { lower: given[lowest].range.lower, upper: given[highest].range.upper })
+    if given[highest].stretch.upper.is_below(given[at].stretch.lower) {
+      pieces.push(Stretch {
+        lower: given[lowest].stretch.lower,
+        upper: given[highest].stretch.upper,
+      })
+
       lowest = at
       highest = at
     } else if given[at].takes_upper_end_from(given[highest]) {
@@ -106,12 +85,12 @@ fn merge_sorted<T: Copy, O: Order<T>>(take given: List<Given<T, O>>) -> List<Str
     }
   }
 
-  pieces.push(Stretch { lower: given[lowest].range.lower, upper: given[highest].range.upper })
+  pieces.push(Stretch { lower: given[lowest].stretch.lower, upper: given[highest].stretch.upper })
   pieces
 }
 
-fn Given.takes_upper_end_from(self, other: Given<T, O>) -> Bool {
-  match @range.upper.side_of(other.range.upper) {
+fn Numbered.takes_upper_end_from(self, other: Numbered<T, O>) -> Bool {
+  match @stretch.upper.side_of(other.stretch.upper) {
     :below => false
     :level => @position < other.position
     :above => true
@@ -135,9 +114,22 @@ fn unite<T: Copy, O: Order<T>>(
   claim if is_input_sound { ties_go_to_ends_of(result, old first) }
 
   first.append(second)
-  spec both = first
-  pieces = merge(first)
+  spec both = first  // The loop uses `first` up.
+  var given = List<Numbered<T, O>>()
+  for position, stretch in take first {
+    invariant if is_input_sound {
+      are_ready_to_merge(given) and are_numbered(given, both, position)
+    }
+
+    given.push(Numbered { stretch, position })
+  }
+
+  pieces = merge(given)
   prove every at, own in old first { identical(both[at], own) }
+  prove if is_input_sound {
+    every piece in pieces { has_earliest_ends(piece, both) }
+  }
+
   prove if is_input_sound {
     every own in old first {
       any piece in pieces {
@@ -147,6 +139,30 @@ fn unite<T: Copy, O: Order<T>>(
   } by {
     prove every piece in pieces { not any_covers(pieces, piece.upper) }
     prove every own in old first { any_covers(pieces, own.lower) }
+  }
+
+  prove if is_input_sound {
+    every own in old first {
+      every piece in pieces {
+        not coincide(own.lower, piece.upper) and not coincide(own.upper, piece.lower)
+      }
+    }
+  }
+
+  prove if is_input_sound {
+    every own in old first {
+      every piece in pieces {
+        identical(own.lower, piece.lower) or not coincide(own.lower, piece.lower)
+      }
+    }
+  }
+
+  prove if is_input_sound {
+    every own in old first {
+      every piece in pieces {
+        identical(own.upper, piece.upper) or not coincide(own.upper, piece.upper)
+      }
+    }
   }
 
   pieces
