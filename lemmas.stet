@@ -2,6 +2,7 @@
 
 part of cutrange
 
+// `add` and `remove` replace a run of pieces. It's enough to check the new ones against the old.
 proof fn replacing_keeps_the_rules<T: Copy, O: Order<T>>(
   pieces: [Stretch<T, O>],
   from: Int,

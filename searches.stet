@@ -49,6 +49,7 @@ fn RangeSetBy.count_below(self, cut: Cut<T, O>) -> Int {
   @stored.partition_point(piece => not cut.is_below(piece.upper))
 }
 
+// How many pieces are wholly below the value.
 fn RangeSetBy.count_below_value(self, value: T) -> Int {
   claim 0 <= result <= @piece_count()
 

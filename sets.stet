@@ -361,6 +361,7 @@ pub fn RangeSetBy.add(edit self, take range: RangeBy<T, O>) {
     if not @stored.item(to - 1).upper.is_below(upper) { upper = @stored.item(to - 1).upper }
   }
 
+  // The lemma needs the pieces as they were before `replace`, and what goes in.
   spec pieces = @stored.items()
   spec joined = [Stretch { lower, upper }]
   prove if @is_valid() {
@@ -393,14 +394,16 @@ pub fn RangeSetBy.remove(edit self, take range: RangeBy<T, O>) {
   (lower, upper) = (@stored.item(from).lower, @stored.item(to - 1).upper)
   if lower.is_below(range.lower) { left.push(Stretch { lower, upper: range.lower }) }
   if range.upper.is_below(upper) { left.push(Stretch { lower: range.upper, upper }) }
+
+  // The lemma needs these as they were before `replace` changed the one and took the other.
   spec pieces = @stored.items()
-  spec parts = left
+  spec remnants = left
   prove if @is_valid() {
-    fit_between(pieces, from, to, parts) and ties_go_to_ends_of(parts, pieces)
+    fit_between(pieces, from, to, remnants) and ties_go_to_ends_of(remnants, pieces)
   }
 
   @stored.replace(from, to, left)
-  proof replacing_keeps_the_rules(pieces, from, to, parts, @stored.items())
+  proof replacing_keeps_the_rules(pieces, from, to, remnants, @stored.items())
 }
 
 // The values that aren't in the set.

@@ -114,7 +114,7 @@ fn unite<T: Copy, O: Order<T>>(
   claim if is_input_sound { ties_go_to_ends_of(result, old first) }
 
   first.append(second)
-  spec both = first  // The loop uses `first` up.
+  spec both = first  // The proof needs this after the loop has taken it.
   var given = List<Numbered<T, O>>()
   for position, stretch in take first {
     invariant if is_input_sound {
@@ -259,21 +259,18 @@ fn without<T: Copy, O: Order<T>>(
 
   claim if is_input_sound { ties_go_to_ends_of(result, old first) }
 
-  spec own = first
-  outside = invert(first)
-  spec outside_ends = outside
-  unwanted = unite(outside, second)
-  spec unwanted_ends = unwanted
+  unwanted = unite(invert(first), second)
+  spec unwanted_copy = unwanted  // The steps below need this after `invert` has taken it.
   pieces = invert(unwanted)
   prove if is_input_sound {
-    every piece in own {
-      any_has_end(own, piece.lower) and any_has_end(own, piece.upper)
+    every piece in old first {
+      any_has_end(old first, piece.lower) and any_has_end(old first, piece.upper)
     }
   }
 
   prove if is_input_sound {
     every cut: Cut<T, O> {
-      if any_has_end(own, cut) { ties_go_to(unwanted_ends, cut) }
+      if any_has_end(old first, cut) { ties_go_to(unwanted_copy, cut) }
     }
   }
 
@@ -285,7 +282,7 @@ fn without<T: Copy, O: Order<T>>(
 
   prove if is_input_sound {
     every cut: Cut<T, O> {
-      if ties_go_to(unwanted_ends, cut) { ties_go_to(pieces, cut) }
+      if ties_go_to(unwanted_copy, cut) { ties_go_to(pieces, cut) }
     }
   }
 
