@@ -1,9 +1,6 @@
 // A list that's kept in chunks, so that a change in the middle only moves one chunk's items.
 //
 // It isn't a tree of shared nodes, since those can't hold a borrowed item, such as a Str.
-//
-// The facts that keep an index in range are each in a `where`, which the compiler's own check can
-// use. If a guard depended on a type's claim, some importers couldn't be released (test/guards.sh).
 
 // A change moves half a chunk's items and renumbers half the chunks, on average. This size balances
 // the two at about a million items.
@@ -12,13 +9,21 @@ const chunk_capacity = 1024
 // This is a little under half, so that a chunk that has just been split can lose some items.
 const chunk_minimum = 400
 
-// A development build tests this `where` whenever a method that edits `self` passes it on, so the
-// small helpers take just the chunks.
+// The items are those of the chunks, end to end. Each chunk knows where it starts, so an index is
+// found by a binary search, and a change has to renumber the chunks after it.
+//
+// The facts that keep an index in range are in this `where` and Chunk's, which the compiler's own
+// check can use. If a guard depended on a claim, some importers couldn't be released
+// (test/guards.sh).
 pub type ChunkedList<Item: Copy> {
   chunks: List<Chunk<Item>>,
-  peak_size: Int = 0,  // The largest size before any removal, since spare room was last freed.
+
+  // The largest size that a removal has seen since spare memory was last freed. It's freed again
+  // at half of that, so that the removals in between pay for the work.
+  peak_size: Int = 0,
 } where every index in 0..chunks.size { is_numbered(chunks, index, chunks.size) }
-  // So whatever a list has been through, it has at most three times the chunks of a new one.
+  // Every chunk but the last is over a third full. So whatever a list has been through, it has at
+  // most three times the chunks of a new one, and stays about as quick and as small.
   claim every index in 0..@chunks.size - 1 { @chunks[index].items.size >= chunk_minimum }
 
 // The plain list that the chunks stand for. Callers' proofs only have to know this.
@@ -112,7 +117,7 @@ pub fn ChunkedList.map<Item, U, E>(self, f: fn(Item) -> U fails E) -> List<U> fa
 
   var results = List<U>()
   for index, chunk in @chunks {
-    invariant results.size == if index == 0 { 0 } else { @chunks[index - 1].end() }
+    invariant results.size == end_of(@chunks, index)
     invariant every at in 0..results.size {
       f(@items()[at]) returns made and identical(results[at], made)
     }
@@ -171,17 +176,6 @@ fn ChunkedList.insert(edit self, at: Int, take item: Item) {
   proof chunks_decide_the_items(self, wanted)
 }
 
-// The index of a chunk that can take an item at `at`. If the one that's there is full, it's split.
-inline fn make_room_at<Item: Copy>(edit chunks: List<Chunk<Item>>, at: Int) -> Int {
-  index = chunk_at(chunks, at)
-  if chunks[index].items.size < chunk_capacity { return index }
-
-  items = chunks[index].items.split_off(chunk_capacity / 2)
-  start = chunks[index].end()
-  chunks.insert(index + 1, Chunk { start, items })
-  if at <= start { index } else { index + 1 }
-}
-
 fn ChunkedList.remove_range(edit self, from: Int, to: Int) {
   require 0 <= from <= to <= @size()
   claim @size() >= from
@@ -202,7 +196,7 @@ fn ChunkedList.remove_range(edit self, from: Int, to: Int) {
     if from <= @chunks[index].start and end == @chunks[index].end() {
       first = @chunks[..index].partition_point(chunk => chunk.start < from)
       end = @chunks[first].start
-      @remove_chunks(first, index)
+      @remove_chunks(first, index + 1)
     } else {
       start = max(from, @chunks[index].start)
       @remove_from_chunk(index, start, end)
@@ -213,20 +207,19 @@ fn ChunkedList.remove_range(edit self, from: Int, to: Int) {
   if @size() < @peak_size / 2 { @free_spare_room() }
 }
 
-fn ChunkedList.remove_chunks(edit self, first: Int, last: Int) {
-  require 0 <= first <= last < @chunks.size
-  claim @size() >= old @chunks[first].start and @chunks.size < old @chunks.size
-  claim identical(
-    @items(),
-    old (@items()[..@chunks[first].start] + @items()[@chunks[last].end()..]),
-  )
+// Removes the chunks from `from` up to but not including `to`.
+fn ChunkedList.remove_chunks(edit self, from: Int, to: Int) {
+  require 0 <= from < to <= @chunks.size
+  claim @size() >= old @chunks[from].start and @chunks.size < old @chunks.size
+  claim identical(@items(), old (@items()[..@chunks[from].start] + @items()[end_of(@chunks, to)..]))
 
-  spec wanted = @items()[..@chunks[first].start] + @items()[@chunks[last].end()..]
-  @chunks.remove_range(first, last + 1)
-  renumber(edit @chunks, first)
+  spec wanted = @items()[..@chunks[from].start] + @items()[end_of(@chunks, to)..]
+  @chunks.remove_range(from, to)
+  renumber(edit @chunks, from)
   proof chunks_decide_the_items(self, wanted)
 }
 
+// Removes the items from `from` up to but not including `to`, which are some of one chunk's.
 fn ChunkedList.remove_from_chunk(edit self, index: Int, from: Int, to: Int) {
   require 0 <= index < @chunks.size
   require @chunks[index].start <= from < to <= @chunks[index].end()
@@ -245,19 +238,6 @@ fn ChunkedList.remove_from_chunk(edit self, index: Int, from: Int, to: Int) {
   proof chunks_decide_the_items(self, wanted)
 }
 
-// Moves the next chunk's items into a short one. If they won't all fit, it's filled halfway.
-// The later chunks then have to be renumbered.
-inline fn refill<Item: Copy>(edit chunks: List<Chunk<Item>>, index: Int) {
-  var next = chunks.remove(index + 1)
-  size = chunks[index].items.size
-  if size + next.items.size > chunk_capacity {
-    items = next.items.split_off(chunk_capacity / 2 - size)
-    chunks.insert(index + 1, Chunk { start: next.end(), items })
-  }
-
-  chunks[index].items.append(next.items)
-}
-
 // A List keeps its memory as it shrinks. The other chunks are too full to have much to spare.
 fn ChunkedList.free_spare_room(edit self) {
   claim @size() == old @size()
@@ -269,9 +249,39 @@ fn ChunkedList.free_spare_room(edit self) {
   @peak_size = @size()
 }
 
+// The next four take just the chunks. A development build tests the list's `where` whenever a
+// method that edits `self` passes it on, which takes a step for each chunk.
+//
+// The first three are inline, so each is proved as a part of its caller, from what's known there.
+// On its own it would need a `require` that repeated those facts, which that build would test too.
+
 // The index of the last chunk that starts at or before an item's index.
 inline fn chunk_at<Item: Copy>(chunks: [Chunk<Item>], at: Int) -> Int {
   chunks.partition_point(chunk => chunk.start <= at) - 1
+}
+
+// The index of a chunk that can take an item at `at`. If the one that's there is full, it's split.
+inline fn make_room_at<Item: Copy>(edit chunks: List<Chunk<Item>>, at: Int) -> Int {
+  index = chunk_at(chunks, at)
+  if chunks[index].items.size < chunk_capacity { return index }
+
+  items = chunks[index].items.split_off(chunk_capacity / 2)
+  start = chunks[index].end()
+  chunks.insert(index + 1, Chunk { start, items })
+  if at <= start { index } else { index + 1 }
+}
+
+// Moves the next chunk's items into a short one. If they won't all fit, it's filled halfway.
+// The later chunks then have to be renumbered.
+inline fn refill<Item: Copy>(edit chunks: List<Chunk<Item>>, index: Int) {
+  var next = chunks.remove(index + 1)
+  size = chunks[index].items.size
+  if size + next.items.size > chunk_capacity {
+    items = next.items.split_off(chunk_capacity / 2 - size)
+    chunks.insert(index + 1, Chunk { start: next.end(), items })
+  }
+
+  chunks[index].items.append(next.items)
 }
 
 // Makes each chunk from `first` on start where the one before it ends.
@@ -298,7 +308,9 @@ fn renumber<Item: Copy>(edit chunks: List<Chunk<Item>>, first: Int) {
   }
 }
 
-// Each chunk has its own stretch of the items, and they come in order.
+// The claims above are written in these terms.
+
+// Each chunk has its own run of the items, and they come in order.
 spec fn are_chunks_of<Item: Copy>(chunks: [Chunk<Item>], items: [Item]) -> Bool {
   items.size == (if chunks.size == 0 { 0 } else { chunks[chunks.size - 1].end() })
     and (every later in 0..chunks.size {
