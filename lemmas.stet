@@ -22,51 +22,50 @@ proof fn replacing_keeps_the_rules<T: Copy, O: Order<T>>(
 
 // Ranges that already ascend with gaps become a set's pieces, one for one.
 internal proof fn apart_ranges_are_the_pieces<T: Copy, O: Order<T>>(ranges: List<RangeBy<T, O>>) {
-  claim if is_total<T, O>() and are_pieces(stretches_of(ranges)) {
+  spec given = stretches_of(ranges)
+
+  claim if is_total<T, O>() and are_pieces(given) {
     if RangeSetBy<T, O>.of(ranges) returns set {
-      identical(set.stored.items(), stretches_of(ranges))
+      set.stored.items().size == ranges.size
+        and every at, piece in set.stored.items() { identical(piece, ranges[at].stretch()) }
     }
   }
 
-  if is_total<T, O>() and are_pieces(stretches_of(ranges)) {
+  if is_total<T, O>() and are_pieces(given) {
     if RangeSetBy<T, O>.of(ranges) returns set {
-      apart_ranges_stay(ranges, set.stored.items(), ranges.size + 1)
+      merging_pieces_keeps_them(given, set.stored.items(), ranges.size + 1)
     }
   }
 }
 
-// There's only one way to cover some cuts with pieces, so the first `count` are the ranges' own.
-proof fn apart_ranges_stay<T: Copy, O: Order<T>>(
-  ranges: [RangeBy<T, O>],
+// There's only one way to cover some cuts with pieces, so the first `count` are the given ones.
+proof fn merging_pieces_keeps_them<T: Copy, O: Order<T>>(
+  given: [Stretch<T, O>],
   pieces: [Stretch<T, O>],
   count: Int,
 ) {
-  require is_total<T, O>(), are_pieces(stretches_of(ranges)), are_pieces(pieces), count >= 0
-  require every cut: Cut<T, O> {
-    any_covers(pieces, cut) == any range in ranges { range.covers(cut) }
-  }
-
-  require every piece in pieces { has_earliest_ends(piece, stretches_of(ranges)) }
-
+  require is_total<T, O>(), are_pieces(given), are_pieces(pieces), count >= 0
+  require every cut: Cut<T, O> { any_covers(pieces, cut) == any_covers(given, cut) }
+  require every piece in pieces { has_earliest_ends(piece, given) }
   decreases count
-  claim min(count, pieces.size) == min(count, ranges.size)
-  claim every at in 0..min(count, pieces.size) { identical(pieces[at], ranges[at].stretch()) }
+  claim min(count, pieces.size) == min(count, given.size)
+  claim every at in 0..min(count, pieces.size) { identical(pieces[at], given[at]) }
 
   if count > 0 {
     at = count - 1
-    apart_ranges_stay(ranges, pieces, at)
-    prove if at < ranges.size {
-      ranges[at].covers(ranges[at].lower)
-        and any_covers(pieces, ranges[at].lower)
-        and not any_covers(pieces, ranges[at].upper)
+    merging_pieces_keeps_them(given, pieces, at)
+    prove if at < given.size {
+      given[at].covers(given[at].lower)
+        and any_covers(pieces, given[at].lower)
+        and not any_covers(pieces, given[at].upper)
     }
 
     prove if at < pieces.size {
       any_covers(pieces, pieces[at].lower) and not any_covers(pieces, pieces[at].upper)
     }
 
-    prove (at < ranges.size) == (at < pieces.size)
-    prove if at < pieces.size { coincide(pieces[at].lower, ranges[at].lower) }
-    prove if at < pieces.size { coincide(pieces[at].upper, ranges[at].upper) }
+    prove (at < given.size) == (at < pieces.size)
+    prove if at < pieces.size { coincide(pieces[at].lower, given[at].lower) }
+    prove if at < pieces.size { coincide(pieces[at].upper, given[at].upper) }
   }
 }
