@@ -295,6 +295,7 @@ fn renumber<Item: Copy>(edit chunks: List<Chunk<Item>>, first: Int) {
 
   var start = end_of(chunks, first)
   for next in first..chunks.size {
+    // `start` is where the next chunk belongs.
     invariant start == end_of(chunks, next) and start >= old end_of(chunks, first)
 
     // The chunks before `next` are done.

@@ -64,6 +64,7 @@ proof fn merging_pieces_keeps_them<T: Copy, O: Order<T>>(
       any_covers(pieces, pieces[at].lower) and not any_covers(pieces, pieces[at].upper)
     }
 
+    // So neither list runs out first, and their next items lie at the same place.
     prove (at < given.size) == (at < pieces.size)
     prove if at < pieces.size { coincide(pieces[at].lower, given[at].lower) }
     prove if at < pieces.size { coincide(pieces[at].upper, given[at].upper) }

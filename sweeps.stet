@@ -130,6 +130,8 @@ fn unite<T: Copy, O: Order<T>>(
     every piece in pieces { has_earliest_ends(piece, both) }
   }
 
+  // Each of the first's pieces is inside a new one, so its ends can only tie with ends of their own
+  // kind. It wins those ties, since it came earlier than any of the second's.
   prove if is_input_sound {
     every own in old first {
       any piece in pieces {
