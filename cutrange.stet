@@ -50,7 +50,20 @@ RangeBy is Equal
 
 // The values between two ends. If the ends are in the wrong order, the range is empty.
 pub fn RangeBy.new(take lower: End<T>, take upper: End<T>) -> RangeBy<T, O> {
-  claim is_made_from(result, old lower, old upper)
+  // These spell out `is_made_from`, and the last holds even if the order isn't total. If they go
+  // through that term, some importers' own claims aren't proved (slow/release_own_claims.sh).
+  claim if is_total<T, O>() {
+    every value: T {
+      result.contains(value)
+        == (lower_admits<T, O>(old lower, value) and upper_admits<T, O>(old upper, value))
+    }
+  }
+
+  claim if is_total<T, O>() {
+    result.is_empty() == leave_no_room<T, O>(old lower, old upper)
+  }
+
+  claim result.is_empty() or identical(result.ends(), some((old lower, old upper)))
 
   lower_cut: Cut<T, O> = match take lower {
     :closed(value) => :before(value)
@@ -68,62 +81,62 @@ pub fn RangeBy.new(take lower: End<T>, take upper: End<T>) -> RangeBy<T, O> {
 }
 
 pub fn RangeBy.closed(take low: T, take high: T) -> RangeBy<T, O> {
-  claim is_made_from(result, :closed(old low), :closed(old high))
+  claim if is_total<T, O>() { is_made_from(result, :closed(old low), :closed(old high)) }
 
   RangeBy<T, O>.new(:closed(low), :closed(high))
 }
 
 pub fn RangeBy.open(take low: T, take high: T) -> RangeBy<T, O> {
-  claim is_made_from(result, :open(old low), :open(old high))
+  claim if is_total<T, O>() { is_made_from(result, :open(old low), :open(old high)) }
 
   RangeBy<T, O>.new(:open(low), :open(high))
 }
 
 // Includes low and leaves out high, so that one such range can start where another stops.
 pub fn RangeBy.closed_open(take low: T, take high: T) -> RangeBy<T, O> {
-  claim is_made_from(result, :closed(old low), :open(old high))
+  claim if is_total<T, O>() { is_made_from(result, :closed(old low), :open(old high)) }
 
   RangeBy<T, O>.new(:closed(low), :open(high))
 }
 
 pub fn RangeBy.open_closed(take low: T, take high: T) -> RangeBy<T, O> {
-  claim is_made_from(result, :open(old low), :closed(old high))
+  claim if is_total<T, O>() { is_made_from(result, :open(old low), :closed(old high)) }
 
   RangeBy<T, O>.new(:open(low), :closed(high))
 }
 
 pub fn RangeBy.at_least(take low: T) -> RangeBy<T, O> {
-  claim is_made_from(result, :closed(old low), :unbounded)
+  claim if is_total<T, O>() { is_made_from(result, :closed(old low), :unbounded) }
 
   RangeBy<T, O>.new(:closed(low), :unbounded)
 }
 
 pub fn RangeBy.greater_than(take low: T) -> RangeBy<T, O> {
-  claim is_made_from(result, :open(old low), :unbounded)
+  claim if is_total<T, O>() { is_made_from(result, :open(old low), :unbounded) }
 
   RangeBy<T, O>.new(:open(low), :unbounded)
 }
 
 pub fn RangeBy.at_most(take high: T) -> RangeBy<T, O> {
-  claim is_made_from(result, :unbounded, :closed(old high))
+  claim if is_total<T, O>() { is_made_from(result, :unbounded, :closed(old high)) }
 
   RangeBy<T, O>.new(:unbounded, :closed(high))
 }
 
 pub fn RangeBy.less_than(take high: T) -> RangeBy<T, O> {
-  claim is_made_from(result, :unbounded, :open(old high))
+  claim if is_total<T, O>() { is_made_from(result, :unbounded, :open(old high)) }
 
   RangeBy<T, O>.new(:unbounded, :open(high))
 }
 
 pub fn RangeBy.point(take value: T) -> RangeBy<T, O> {
-  claim is_made_from(result, :closed(old value), :closed(old value))
+  claim if is_total<T, O>() { is_made_from(result, :closed(old value), :closed(old value)) }
 
   RangeBy<T, O>.new(:closed(value), :closed(value))
 }
 
 pub fn RangeBy.all() -> RangeBy<T, O> {
-  claim is_made_from(result, :unbounded, :unbounded)
+  claim if is_total<T, O>() { is_made_from(result, :unbounded, :unbounded) }
 
   RangeBy<T, O>.new(:unbounded, :unbounded)
 }
@@ -155,6 +168,7 @@ pub fn RangeBy.contains(self, value: T) -> Bool {
 // Returns the lower end and the upper end. The empty range has none.
 pub fn RangeBy.ends(self) -> (End<T>, End<T>)? {
   claim (result is none) == @is_empty()
+  claim if result is some((lower, upper)) { identical(RangeBy<T, O>.new(lower, upper), self) }
 
   lower: End<T> = match @lower {
     :below_all => :unbounded
@@ -375,19 +389,18 @@ pub spec fn is_total<T, O: Order<T>>() -> Bool {
   }
 }
 
-// The range gives these ends back unless it's empty, whatever the order. In a total one, it's empty
-// just when they leave no room, and it holds just the values between them.
+// What `new` claims of its result: it holds just the values between these ends, it's empty just
+// when they leave no room, and otherwise it gives them back.
 spec fn is_made_from<T: Copy, O: Order<T>>(
   range: RangeBy<T, O>,
   lower: End<T>,
   upper: End<T>,
 ) -> Bool {
-  (range.is_empty() or identical(range.ends(), some((lower, upper))))
-    and if is_total<T, O>() {
-      range.is_empty() == leave_no_room<T, O>(lower, upper) and every value: T {
-        range.contains(value)
-          == (lower_admits<T, O>(lower, value) and upper_admits<T, O>(upper, value))
-      }
+  range.is_empty() == leave_no_room<T, O>(lower, upper)
+    and (range.is_empty() or identical(range.ends(), some((lower, upper))))
+    and every value: T {
+      range.contains(value)
+        == (lower_admits<T, O>(lower, value) and upper_admits<T, O>(upper, value))
     }
 }
 

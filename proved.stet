@@ -43,7 +43,6 @@ pub fn prove_ranges_generically<T: Copy, O: Order<T>>(
   _ = range.subtract(other)
   _ = range.clamp(value)
   _ = range.relation_to(other)
-  _ = ends_make_the_same_range(range)
   _ = swapping_gives_the_converse(range, other)
   _ = identity_keeps_a_range(range)
 }

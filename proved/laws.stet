@@ -2,15 +2,6 @@
 
 part of proved
 
-// This isn't a claim on `ends`, since the one on `new` calls that, and Stet refuses such a cycle.
-fn ends_make_the_same_range<T: Copy, O: Order<T>>(range: RangeBy<T, O>) -> ProofOnly<Bool> {
-  claim result
-
-  (lower, upper) = range.ends() else return proof_only(range.is_empty())
-  made = RangeBy<T, O>.new(lower, upper)
-  proof_only(identical(made, range))
-}
-
 fn swapping_gives_the_converse<T: Copy, O: Order<T>>(a: RangeBy<T, O>, b: RangeBy<T, O>) -> Bool {
   claim if is_total<T, O>() { result }
 
